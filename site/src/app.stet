@@ -1,4 +1,5 @@
 import ./rules/clock
+import ./rules/world
 
 view Page() {
   <main class="flow narrow">

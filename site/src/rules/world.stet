@@ -1,0 +1,54 @@
+// The world at one moment, and the only two ways to get another: waiting and choosing.
+import ./choices { Choice }
+import ./clock { Gap }
+import ./events { Event }
+import ./plot { Past }
+import ./timetable { due, settle }
+
+pub type World { pub readonly now: Int, pub readonly past: Past }
+  claim @now >= 0
+  // Nothing happens before its time.
+  claim every event in @past.happened { event.at <= @now }
+
+// The first panel's world, in which the jumper is just leaving the ramp.
+pub fn World.new() -> World {
+  claim result.now == 0
+
+  World { now: 0, past: Past { happened: [:takeoff] } }
+}
+
+// The world once some time has passed, with nobody stepping in.
+pub fn World.after(self, time: Int) -> World {
+  require time >= 0
+  claim result.now == @now + time
+  claim result.past.chosen == @past.chosen
+  claim result.past.happened.starts_with(@past.happened)
+
+  World { now: @now + time, past: settle(@past, due(Event.all, @now, @now + time)) }
+}
+
+pub proof fn a_long_gap_is_two_short_ones(world: World, first: Gap, second: Gap) {
+  require world.now + first + second <= Int.max_value()
+  require world.past.happened.size + Event.all.size <= Size.max_items()
+  claim world.after(first).after(second) == world.after(first + second)
+
+  (start, middle, end) = (world.now, world.now + first, world.now + first + second)
+  timetable.events_are_in_order()
+  timetable.due_joins(Event.all, start, middle, end)
+  timetable.settle_joins(world.past, due(Event.all, start, middle), due(Event.all, middle, end))
+}
+
+pub fn World.offers(self, choice: Choice) -> Bool {
+  choice.opens <= @now < choice.closes and @past.allows(choice)
+}
+
+pub fn World.choices(self) -> List<Choice> { Choice.all.filter(choice => @offers(choice)) }
+
+// A choice takes no time, and changes nothing that has already happened.
+pub fn World.choosing(self, choice: Choice) -> World {
+  require @offers(choice)
+  claim result.now == @now and result.past.happened == @past.happened
+  claim result.past.chosen == @past.chosen + [choice]
+
+  World { now: @now, past: Past { ..@past, chosen: @past.chosen + [choice] } }
+}
