@@ -1,18 +1,7 @@
 import ./choices { Choice }
 import ./clock { Gap, blink, gaps, second }
 import ./events { Event }
-
-// Makes each choice as soon as it opens, and then waits until `end`.
-pub fn lived(choices: [Choice], end: Int) -> World {
-  var world = World()
-  for choice in choices.sorted_by(choice => choice.opens) {
-    if choice.opens > end { continue }
-    world = world.after(max(choice.opens - world.now, 0))
-    if world.offers(choice) { world = world.choosing(choice) }
-  }
-
-  world.after(end - world.now)
-}
+import ./lives { lived }
 
 fn landing(choices: [Choice]) -> List<Event> {
   lived(choices, 5 * second).past.happened.filter(event => event.at >= 3500)
