@@ -1,5 +1,5 @@
 import ./rules/clock
-import ./rules/world
+import ./rules/changes
 
 view Page() {
   <main class="flow narrow">

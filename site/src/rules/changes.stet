@@ -1,0 +1,65 @@
+// What has changed between two worlds, and which of those changes a panel should show.
+import ./events { Event }
+import ./measures { heartbeats, light, meters_flown, season, spruce_nanometers }
+import ./world { World }
+
+// The steady changes. Each weighs less than any event, so one is shown only after a quiet gap.
+pub table Drift | weight: Int {
+  flight        | 7
+  growth        | 6
+  season        | 5
+  light         | 4
+  pulse         | 3
+  tiny_growth   | 2
+  orbit         | 1
+}
+
+pub type Change = event(Event) | drift(Drift)
+
+pub fn Change.weight(self) -> Int {
+  match self {
+    :event(event) => event.weight
+    :drift(drift) => drift.weight
+  }
+}
+
+const nanometers_per_centimeter = 10_000_000
+
+pub fn has_changed(change: Change, before: World, after: World) -> Bool {
+  grown = spruce_nanometers(after) - spruce_nanometers(before)
+  match change {
+    :event(event) => after.past.saw(event) and not before.past.saw(event)
+    :drift(:flight) => meters_flown(after) > meters_flown(before)
+    :drift(:growth) => grown >= nanometers_per_centimeter
+    :drift(:season) => season(after) != season(before)
+    :drift(:light) => light(after) != light(before)
+    :drift(:pulse) => heartbeats(after) > heartbeats(before)
+    :drift(:tiny_growth) => grown > 0
+    :drift(:orbit) => after.now > before.now
+  }
+}
+
+// The events between two worlds, in the order that they happened.
+pub fn news(before: World, after: World) -> List<Event> {
+  after.past.happened.filter(event => not before.past.saw(event))
+}
+
+// Whether `shown` really changed, and nothing else that changed outweighs it.
+pub spec fn is_most_consequential(shown: Change, before: World, after: World) -> Bool {
+  has_changed(shown, before, after) and every other: Change {
+    if has_changed(other, before, after) { other.weight() <= shown.weight() }
+  }
+}
+
+// The most consequential change. Of two that weigh the same, it's the earlier.
+pub fn headline(before: World, after: World) -> Change {
+  require before.now < after.now
+  claim is_most_consequential(result, before, after)
+
+  // However small the event, it's never passed over for something like the weather.
+  claim (result is :event(_)) == not news(before, after).is_empty()
+
+  if news(before, after).max_by(event => event.weight) is some(event) { return :event(event) }
+  drifts = Drift.all.filter(drift => has_changed(:drift(drift), before, after))
+  :drift(drifts.max_by(drift => drift.weight) else panic("the Earth always moves"))
+}
