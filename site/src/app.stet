@@ -1,5 +1,5 @@
 import ./rules/clock
-import ./rules/changes
+import ./rules/story
 
 view Page() {
   <main class="flow narrow">

@@ -1,0 +1,95 @@
+// The comic itself. The claims on Story are the brief's rules, so no handler can break them.
+import ./changes { Change, headline, is_most_consequential }
+import ./choices { Choice }
+import ./clock { Gap, blink, year }
+import ./world { World }
+
+// The takeoff, and twelve more.
+pub const most_panels = 13
+
+// `world` is as the reader finds it on arriving, before the choice.
+pub type Panel {
+  pub readonly gap: Int,
+  pub readonly world: World,
+  pub readonly shown: Change,
+  pub readonly choice: Choice? = none,
+}
+  claim if @choice is some(choice) { @world.offers(choice) }
+
+// The world as the reader leaves it.
+pub fn Panel.departure(self) -> World {
+  if @choice is some(choice) { @world.choosing(choice) } else { @world }
+}
+
+spec fn follows(earlier: Panel, later: Panel) -> Bool {
+  blink <= later.gap <= 20 * year
+    and later.world.now == earlier.world.now + later.gap
+    and is_most_consequential(later.shown, earlier.world, later.world)
+}
+
+pub type Story { pub readonly panels: List<Panel>, pub readonly is_finished: Bool = false }
+  claim 1 <= @panels.size <= most_panels
+  claim if @is_finished { @panels.size == most_panels }
+  claim @panels[0].world.now == 0
+  claim every i in 1..@panels.size { follows(@panels[i - 1], @panels[i]) }
+  claim @panels[@panels.size - 1].world.now == @panels.sum(panel => panel.gap)
+
+pub fn Story.new() -> Story {
+  claim result.panels.size == 1
+
+  Story { panels: [Panel { gap: 0, world: World(), shown: :event(:takeoff) }] }
+}
+
+pub fn Story.latest(self) -> read Panel { @panels[@panels.size - 1] }
+
+pub fn Story.panels_left(self) -> Int { most_panels - @panels.size }
+
+pub fn Story.age(self) -> Int {
+  claim result == @panels.sum(panel => panel.gap)
+
+  @latest().world.now
+}
+
+// Spends a panel, and returns false if there's none left.
+pub fn Story.jump(edit self, gap: Gap) -> Bool {
+  claim result == (old @panels.size < 13)
+  claim if not result { identical(self, old self) }
+
+  // What's been drawn stays drawn, and the new panel is the last one's world, left alone.
+  claim if result { @panels == old @panels + [@latest()] }
+  claim if result { @latest().gap == gap and @latest().choice is none }
+  claim if result {
+    @latest().world == (old self).latest().departure().after(gap)
+  }
+
+  if @panels_left() == 0 { return false }
+  world = @latest().departure().after(gap)
+  @panels.push(Panel { gap, world, shown: headline(@latest().world, world) })
+  true
+}
+
+// Sets the one choice of the latest panel, in place of any other, or with none takes it back.
+// Returns false if it isn't on offer there.
+pub fn Story.choose(edit self, choice: Choice?) -> Bool {
+  spec last = old @panels.size - 1
+  spec is_offered = if choice is some(chosen) { (old @panels)[last].world.offers(chosen) }
+  claim result == (is_offered and not old @is_finished)
+  claim if not result { identical(self, old self) }
+  claim @panels.size == old @panels.size and @panels[..last] == (old @panels)[..last]
+  claim @panels[last].world == (old @panels)[last].world
+  claim if result { @panels[last].choice == choice }
+
+  if @is_finished { return false }
+  if choice is some(chosen) and not @latest().world.offers(chosen) { return false }
+  @panels[@panels.size - 1] = Panel { ..@latest(), choice }
+  true
+}
+
+// Settles the last panel's choice for good. Returns false if there are panels still to spend.
+pub fn Story.finish(edit self) -> Bool {
+  claim @panels == old @panels
+  claim result == (@panels.size == 13) and @is_finished == result
+
+  @is_finished = @panels_left() == 0
+  @is_finished
+}

@@ -1,0 +1,42 @@
+import ./clock { gaps }
+
+test "twelve blinks make a story of 1.2 seconds, and there's no thirteenth" {
+  var story = Story()
+  for _ in 0..12 { expect story.jump(blink) }
+  expect not story.jump(blink)
+  expect story.age() == 1200 and story.panels_left() == 0
+}
+
+test "a blink isn't lost beside 220 years" {
+  var story = Story()
+  expect story.jump(blink)
+  for _ in 0..11 { expect story.jump(20 * year) }
+  expect story.age() == 6_937_920_000_100
+}
+
+test "only the last choice that's picked in a panel counts" {
+  var story = Story()
+  expect story.jump(blink) and story.choose(:reach_for_strap) and story.choose(:grin)
+  expect story.jump(5000)
+  expect story.latest().world.past.chosen == [:grin]
+  expect story.latest().shown == :event(:crashes)
+}
+
+test "a choice is refused before its time, after it, and once the story is finished" {
+  var story = Story()
+  expect not story.choose(:hum) and not story.finish()
+  expect story.jump(blink) and not story.choose(:lean)
+  for _ in 0..11 { expect story.jump(year) }
+  expect not story.choose(:lean) and story.choose(:hum)
+  expect story.finish() and not story.choose(none)
+}
+
+test "every panel after the first has a choice to make" (picks: List<(u8, u8)>) {
+  var story = Story()
+  for (gap, choice) in picks {
+    if not story.jump(gaps[Int(gap) % gaps.size]) { break }
+    choices = story.latest().world.choices()
+    expect not choices.is_empty()
+    expect story.choose(choices[Int(choice) % choices.size])
+  }
+}
