@@ -1,5 +1,6 @@
 import ./rules/clock
 import ./rules/story
+import ./words/captions
 
 view Page() {
   <main class="flow narrow">
