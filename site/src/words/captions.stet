@@ -4,11 +4,17 @@ import ../rules/events { Event }
 import ../rules/measures {
   heartbeats, light, meters_flown, season, spell_length, spruce_nanometers,
 }
+import ../rules/story { Story }
 import ../rules/world { World }
 
 const orbit_meters_per_millisecond = 30
 
-pub fn caption(change: Change, before: World, after: World) -> Text {
+pub fn panel_caption(story: Story, index: Int) -> Text {
+  panel = story.panels[index]
+  caption(panel.shown, story.panels[max(index - 1, 0)].world, panel.world)
+}
+
+fn caption(change: Change, before: World, after: World) -> Text {
   match change {
     :event(event) => event_caption(event)
     :drift(drift) => drift_caption(drift, before, after)
