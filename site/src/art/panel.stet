@@ -4,12 +4,12 @@ import ../rules/story { Panel, Story }
 import ../words/captions
 import ./colors { cream, ink }
 import ./pen { Pen, height, rectangle, serif, width }
-import ./valley { valley }
+import ./staging { draw_change }
 
 pub fn draw_panel(pen: Pen, story: Story, index: Int) {
   border = rectangle(0, 0, width, height)
   pen.within(border, () => {
-    valley(pen, story.panels[index].world)
+    draw_change(pen, story.panels[index].shown, story.panels[index].world)
     caption_box(pen, captions.panel_caption(story, index))
     pen.stroke(border, 7, ink)
   })

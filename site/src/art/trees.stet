@@ -35,19 +35,15 @@ pub fn spruce(pen: Pen, world: World, tall: F64) {
   if past.saw(:spruce_falls) { return log(pen, 110) }
   if not past.has_a_spruce() { return pen.at(0, 0, scale: 0.3, () => stump(pen)) }
   if past.saw(:spruce_forks) {
+    fir(pen, 0.62 * tall, is_white: is_snowy(world))
     for side in [-1.0, 1.0] {
       pen.at(
-        0,
-        -0.48 * tall,
-        turn: 17.0 * side,
-        () => fir(pen, 0.54 * tall, is_white: is_snowy(world)),
+        0.02 * tall * side,
+        -0.36 * tall,
+        turn: 19.0 * side,
+        () => fir(pen, 0.66 * tall, is_white: is_snowy(world)),
       )
     }
-
-    pen.within(
-      "M{-tall} {-0.58 * tall} H{tall} V9 H{-tall} Z",
-      () => fir(pen, 0.8 * tall, is_white: is_snowy(world)),
-    )
   } else if past.saw(:spruce_snaps) and not past.chose(:splint_spruce) {
     fir(pen, 0.8 * tall, is_white: is_snowy(world))
     pen.at(0, -0.78 * tall, turn: 118, () => fir(pen, 0.36 * tall))
