@@ -142,7 +142,10 @@ pub fn Pen.write(self, text: Str, x: F64, y: F64, size: F64, color: Str = ink, f
   @context.text_align = :center
   @context.text_baseline = :middle
   @context.fill_style = color
-  @context.fill_text(text, x, y)
+
+  // Words still read from left to right on someone who has been flipped to face the other way.
+  matrix = @context.get_transform()
+  @at(x, y, flip: matrix.a * matrix.d < matrix.b * matrix.c, () => @context.fill_text(text, 0, 0))
 }
 
 // Letters a noise.

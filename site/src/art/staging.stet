@@ -2,10 +2,12 @@
 import ../rules/changes { Change }
 import ../rules/events { Event }
 import ../rules/world { World }
-import ./cast { arvid }
+import ./cast { arvid, child, tove }
 import ./pen { Pen }
 import ./scenes/closeups
 import ./scenes/flight
+import ./scenes/landing
+import ./scenes/woods
 import ./valley { valley }
 
 pub fn draw_change(pen: Pen, change: Change, world: World) {
@@ -17,7 +19,8 @@ pub fn draw_change(pen: Pen, change: Change, world: World) {
       flight.in_the_air(pen, world)
     }
     :drift(:pulse) => closeups.heartbeat(pen, world)
-    :drift(_) => valley(pen, world)
+    :drift(:growth | :tiny_growth) => woods.measured(pen, world)
+    :drift(:season | :light | :orbit) => valley(pen, world)
   }
 }
 
@@ -40,6 +43,39 @@ fn draw_event(pen: Pen, event: Event, world: World) {
     :strap_holds => closeups.boot(pen, 0.0, "CLICK")
     :strap_gives => flight.in_the_air(pen, world)
     :echo => flight.echo(pen, world)
+    :flashbulb => landing.flashbulb(pen)
+    :hush => landing.crowd(pen, world, :alarmed)
+
+    // Landings, and what follows them.
+    :lands | :sets_the_record => landing.telemark(pen, world)
+    :tumbles => landing.fall(pen, world, arvid(world), "FLUMP")
+    :crashes => landing.fall(pen, world, arvid(world), "KRAK!")
+    :spruce_snaps | :sits_up => landing.aftermath(pen, world)
+    :crowd_roars => landing.crowd(pen, world, :joyful)
+    :liv_runs => landing.liv_runs(pen, world)
+    :judges_mark => landing.judges(pen)
+    :podium | :champion => landing.podium(pen, world, true)
+    :comes_ninth => landing.podium(pen, world, false)
+    :comes_last => landing.consolation(pen, world)
+    :stretcher => landing.stretcher(pen, world)
+    :tove_tries => landing.woodpile_jump(pen, world)
+    :tove_flies => flight.takeoff(pen, world, tove(world))
+    :tove_falls => landing.fall(pen, world, tove(world), "FLUMP")
+
+    // The spruce.
+    :crow_leaves => woods.crow_leaves(pen, world)
+    :crow_takes_buckle => woods.crow_takes_buckle(pen, world)
+    :buckle_in_the_nest => woods.nest(pen)
+    :new_shoots => woods.branch(pen, false)
+    :first_cones => woods.branch(pen, true)
+    :spruce_heals | :spruce_forks | :spruce_outgrows_him => woods.measured(pen, world)
+    :spruce_spared | :spruce_too_crooked => woods.woodcutters(pen, world)
+    :spruce_felled => woods.christmas(pen)
+    :seedling_rises | :stump_mosses => woods.by_the_stump(pen, world)
+    :spruce_falls | :storm_passes => woods.storm(pen, world)
+    :nurse_log => woods.nurse_log(pen, world)
+    :swallows => woods.swallows(pen, world)
+    :lynx => woods.lynx(pen, world)
     else => valley(pen, world)
   }
 }
