@@ -1,5 +1,5 @@
 // Small things that turn up in more than one scene. Each is drawn around the origin.
-import ./colors { bark, blue, gold, gray, ink, red, snow, wood }
+import ./colors { bark, blue, gold, gray, ink, red, skin, snow, wood }
 import ./pen { Pen, oval, scatter }
 
 pub fn ski(pen: Pen) { pen.tube("M-62 0 H74 q12 0 17 -9", 3, gold) }
@@ -84,4 +84,12 @@ pub fn speed_lines(pen: Pen, count: Int, color: Str) {
 pub fn fence(pen: Pen, y: F64) {
   pen.tube("M-5 {y} H485 M-5 {y + 26.0} H485", 7, wood)
   for post in 0..5 { pen.box(30.0 + 104.0 * F64(post), y - 14.0, 13, 120, wood) }
+}
+
+pub fn baby(pen: Pen) {
+  pen.shape("M-30 -8 Q-4 -22 30 -2 Q36 14 16 16 H-20 Q-34 10 -30 -8 Z", snow)
+  pen.disc(-15, -6, 12, skin)
+  pen.stroke("M-22 -7 q2 2 4 0 M-13 -7 q2 2 4 0 M-17 -1 q2 1.5 4 0", 1, ink)
+  pen.stroke("M-16 -17 q-3 -7 4 -6", 2, red)
+  pen.line("M-4 6 Q10 -2 18 -7")
 }

@@ -2,11 +2,16 @@
 import ../rules/changes { Change }
 import ../rules/events { Event }
 import ../rules/world { World }
-import ./cast { arvid, child, tove }
+import ./cast { arvid, child, dentist, liv, tove }
+import ./colors { frost }
 import ./pen { Pen }
+import ./scenes/afterward
 import ./scenes/closeups
 import ./scenes/flight
 import ./scenes/landing
+import ./scenes/papers
+import ./scenes/rooms
+import ./scenes/village
 import ./scenes/woods
 import ./valley { valley }
 
@@ -76,6 +81,67 @@ fn draw_event(pen: Pen, event: Event, world: World) {
     :nurse_log => woods.nurse_log(pen, world)
     :swallows => woods.swallows(pen, world)
     :lynx => woods.lynx(pen, world)
-    else => valley(pen, world)
+
+    // The courtship, and the family.
+    :dance | :dentist_dances => rooms.dance(pen, world)
+    :bedside_dance | :heart_mended => rooms.ward(pen, world)
+    :northern_lights => village.under_the_lights(pen, world)
+    :farewell | :train_leaves | :never_asks => village.departure(pen, world)
+    :letter_answered => papers.her_letter(pen)
+    :letter_unsent => papers.his_letter(pen)
+    :liv_returns => village.arrival(pen, world, 1)
+    :liv_comes_home => village.arrival(pen, world, 11)
+    :liv_stays_south => papers.postcard(pen)
+    :engaged => village.proposal(pen, world, arvid(world), liv(world))
+    :liv_proposes => village.proposal(pen, world, liv(world), arvid(world))
+    :wedding => village.wedding(pen, world, arvid(world))
+    :marries_the_dentist => village.wedding(pen, world, dentist())
+    :tove_is_born => rooms.new_baby(pen, world, liv(world))
+    :birth_notice => papers.birth_notice(pen)
+    :grandchild => rooms.new_baby(pen, world, tove(world))
+    :marriage_deepens | :golden_wedding => rooms.kitchen(pen, world, :joyful)
+    :quiet_table => rooms.kitchen(pen, world, :calm)
+    :liv_leaves => rooms.kitchen(pen, world, :sad)
+    :tove_quits => village.skis_for_sale(pen, world)
+    :late_love => village.doorstep(pen, world)
+    :nod_in_the_street => village.street(pen, world)
+
+    // The rest of his life.
+    :buckle_found => afterward.digging(pen, world, arvid(world))
+    :strap_on_a_nail => rooms.strap_on_wood(pen, false)
+    :strap_holds_the_gate => rooms.strap_on_wood(pen, true)
+    :lies_awake | :dies_old => rooms.bedroom(pen, world)
+    :front_page => papers.front_page(pen, world)
+    :back_page => papers.back_page(pen)
+    :team_writes => papers.contract(pen)
+    :joins_the_team => flight.takeoff(pen, world, arvid(world))
+    :walks_again => village.walk(pen, world, :joyful)
+    :limps => village.walk(pen, world, :sad)
+    :sawmill => village.sawmill(pen, world)
+    :dog_stays | :retires => village.bench(pen, world)
+    :gray_hair => closeups.portrait(pen, arvid(world).bareheaded(), :alarmed, frost)
+    :paints_the_view => village.easel(pen, world)
+
+    // The hill.
+    :thaw => village.thaw(pen, world)
+    :floodlights => village.floodlit(pen, world)
+    :hill_rebuilt => village.rebuilding(pen, world)
+    :hill_closes => village.closed_hill(pen, world)
+    :ramp_falls | :spruce_towers | :snow_fails => valley(pen, world)
+    :forest | :meadow | :unmarked_snow => valley(pen, world)
+
+    // The end, and what comes after.
+    :heart_stops => afterward.last_step(pen, world)
+    :last_look => afterward.last_look(pen, world)
+    :liv_dies => afterward.livs_grave(pen, world)
+    :coffee_custom | :stone_mosses | :forgotten => afterward.arvids_grave(pen, world)
+    :legend => afterward.legend(pen)
+    :buckle_in_a_museum => rooms.museum(pen)
+    :buckle_unearthed => afterward.digging(pen, world, child())
+    :buckle_rusts => afterward.underground(pen, world)
+    :fiddle => rooms.fiddle(pen)
+    :waltz_returns => afterward.humming(pen, world)
+    :snow_returns => afterward.first_snow(pen, world)
+    :child_flies => afterward.new_jumper(pen, world)
   }
 }

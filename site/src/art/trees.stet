@@ -32,8 +32,8 @@ fn bough(pen: Pen, half: F64, rise: F64, color: Str, is_white: Bool) {
 // The story's own spruce, in whatever state it's in, drawn `tall` units high.
 pub fn spruce(pen: Pen, world: World, tall: F64) {
   past = world.past
-  if past.saw(:spruce_falls) { return log(pen, 110) }
-  if not past.has_a_spruce() { return pen.at(0, 0, scale: 0.3, () => stump(pen)) }
+  if past.saw(:spruce_falls) { return log(pen, 170) }
+  if not past.has_a_spruce() { return pen.at(0, 0, scale: 0.42, () => stump(pen)) }
   if past.saw(:spruce_forks) {
     fir(pen, 0.62 * tall, is_white: is_snowy(world))
     for side in [-1.0, 1.0] {
@@ -54,7 +54,7 @@ pub fn spruce(pen: Pen, world: World, tall: F64) {
 
 // How high the spruce is drawn in a view of the whole valley. A true scale would lose either the
 // sapling or the top of the giant.
-pub fn height_in_valley(world: World) -> F64 { 20.0 * spruce_meters(world).pow(0.66) }
+pub fn height_in_valley(world: World) -> F64 { 30.0 * spruce_meters(world).pow(0.56) }
 
 pub fn stump(pen: Pen) {
   pen.shape("M-52 4 Q-38 -8 -38 -44 H38 Q38 -8 54 4 Q0 16 -52 4 Z", bark)

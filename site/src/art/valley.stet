@@ -23,7 +23,7 @@ pub fn valley(pen: Pen, world: World) {
   if world.past.saw(:forest) { forest(pen, world) }
   if world.past.saw(:meadow) { flock(pen) }
   if world.now < hour { spectators(pen) }
-  pen.at(372, 318, () => spruce(pen, world, height_in_valley(world)))
+  pen.at(372, 318, scale: 0.7, () => spruce(pen, world, height_in_valley(world) / 0.7))
   nightfall(pen, world)
   if is_snowy(world) { snowfall(pen, 46, 21) }
 }

@@ -38,7 +38,7 @@ pub table Choice   | thread: Thread | opens: Int             | closes: Int      
   scatter_cones    | :hill          | 85 * year              | 125 * year + 130 * day | "Scatter cones on the slope"
   dig              | :strap         | 110 * year             | 165 * year + 130 * day | "Dig where something glints"
   save_plank       | :spruce        | 150 * year + 230 * day | 172 * year + 130 * day | "Save the best plank"
-  pack_snow        | :flight        | 205 * year             | 228 * year             | "Pack the snow into a ramp"
+  pack_snow        | :flight        | 205 * year             | 231 * year             | "Pack the snow into a ramp"
 
   // This one can be made again and again, so that no panel is left without a choice.
   hum              | :life          | 100                    | 241 * year             | "Hum the old waltz"

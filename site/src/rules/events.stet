@@ -142,6 +142,6 @@ pub table Event        | thread: Thread | at: Int                | weight: Int {
   lynx                 | :hill          | 185 * year + 230 * day | 42
   waltz_returns        | :life          | 195 * year + 130 * day | 69
   snow_returns         | :hill          | 205 * year             | 71
-  child_flies          | :flight        | 228 * year             | 85
-  unmarked_snow        | :flight        | 228 * year             | 47
+  child_flies          | :flight        | 231 * year             | 85
+  unmarked_snow        | :flight        | 231 * year             | 47
 }

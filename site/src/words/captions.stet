@@ -96,7 +96,7 @@ pub table event_caption(event: Event) -> Str {
   // That year.
   :front_page           => "He's on the front page, above the price of herring."
   :back_page            => "The Valley Post prints a fine picture of one ski."
-  :farewell             => "Liv goes south to study surveying. He runs the length of the platform."
+  :farewell             => "Liv goes south to study surveying. He is at the station an hour early."
   :train_leaves         => "Liv goes south to study surveying. She looks along the platform twice."
   :team_writes          => "A letter comes from the national team, with a line to sign on."
   :thaw                 => "The thaw. Every mark that he made runs down to the lake."
@@ -131,7 +131,7 @@ pub table event_caption(event: Event) -> Str {
   :first_cones          => "The spruce bears its first cones."
   :marriage_deepens     => "It turns out that Liv has been funny all along. They talk until dawn."
   :quiet_table          => "They've run out of things to say, and pass the salt very kindly."
-  :liv_leaves           => "He gets home from the season's last jump to a note under the coffee pot."
+  :liv_leaves           => "He gets home from yet another tour to a note under the coffee pot."
   :gray_hair            => "Snow on his head, and it doesn't brush off."
   :tove_flies           => "Girls aren't allowed on the hill. Tove flies 84 meters over the rule."
   :tove_falls           => "Tove jumps in his old straps. She falls just where he thought she would."
@@ -152,10 +152,10 @@ pub table event_caption(event: Event) -> Str {
   :heart_mended         => "The doctors put in a valve. He says it's a sort of buckle."
   :heart_stops          => "Arvid dies at 72, on the way to the woodshed, in the middle of a step."
   :golden_wedding       => "Fifty years married. She pours, and goes on pouring."
-  :ramp_falls           => "One night the old ramp kneels down in the snow."
+  :ramp_falls           => "With nobody watching, the old ramp kneels down in the snow."
   :liv_dies             => "Liv dies in the autumn. Her maps are still in use."
   :last_look            => "At 89 he climbs all of the steps, and leans a little into the wind."
-  :dies_old             => "Arvid dies at 90, in his sleep, with his arms held slightly out."
+  :dies_old             => "Arvid dies at 90, during a nap, with his arms held slightly out."
 
   // What comes after.
   :spruce_towers        => "The spruce is the tallest thing in the valley. Pilots steer by it."

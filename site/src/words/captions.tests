@@ -21,6 +21,7 @@ test "the figures in the captions are those of the world" {
   expect event_caption(:lands).contains("{meters_flown(lived([:reach_for_strap], day))} meters")
   record = lived([:reach_for_strap, :lean], day)
   expect event_caption(:sets_the_record).contains("{meters_flown(record)} meters")
+  expect event_caption(:child_flies).contains("Sunday") and Event.child_flies.at % (7 * day) == 0
   for event in [Event.heart_stops, Event.dies_old] {
     expect event_caption(event).contains("dies at {22 + event.at / year},")
   }
