@@ -1,5 +1,111 @@
 @import "stet/look";
 
-/* The build works out the page's colors from this one. `stet doc PAGE-PARTS.look` has the other settings, and the classes. */
-@palette { color: #2a5bd7 }
-#stage { width: 100% }
+@palette { color: #d9482f; gray: warm }
+
+/* The page is a sheet of newsprint, printed in the same inks as the panels, so it has no dark mode. */
+:root {
+  --ink: #22263b;
+  --soft-ink: #595a6b;
+  --paper: #f7efdf;
+  --snow: #fffaf0;
+  --cream: #fbe6b2;
+  --red: #c73c24;
+  --font-sans: "Avenir Next", "Trebuchet MS", "Liberation Sans", sans-serif;
+  --font-serif: "Iowan Old Style", Georgia, "Liberation Serif", serif;
+  --font-size: 15px;
+  color-scheme: only light;
+}
+
+html, body { background: var(--paper); color: var(--ink) }
+
+[data-thread="flight"] { --thread: #4a7fc1 }
+[data-thread="strap"] { --thread: #b5743f }
+[data-thread="courtship"] { --thread: #eeae25 }
+[data-thread="life"] { --thread: #d9482f }
+[data-thread="hill"] { --thread: #8d7bb8 }
+[data-thread="spruce"] { --thread: #3f8f6f }
+
+.page { max-width: 1240px; margin: 0 auto; padding: 18px clamp(12px, 3vw, 32px) 56px }
+
+.page > header {
+  display: flex;
+  flex-wrap: wrap;
+  gap: 10px 32px;
+  align-items: end;
+  justify-content: space-between;
+  margin-bottom: 18px;
+}
+
+h1 { font: 900 clamp(22px, 3vw, 34px) / 1 var(--font-sans); letter-spacing: -0.02em; text-transform: uppercase }
+
+h1 span {
+  margin: 0 0.1em;
+  padding: 0 0.4em;
+  border-inline: 3px solid var(--ink);
+  color: var(--red);
+  font: italic 400 0.95em / 1 var(--font-serif);
+  text-transform: lowercase;
+}
+
+h2, legend { font: 700 19px / 1.25 var(--font-serif) }
+
+button, .button {
+  height: auto;
+  padding: 9px 16px;
+  border: 2px solid var(--ink);
+  border-radius: 0;
+  background: var(--snow);
+  box-shadow: 3px 3px 0 var(--ink);
+  color: var(--ink);
+  font-weight: 700;
+}
+
+button:hover, .button:hover { background: var(--cream) }
+button:active, .button:active { translate: 2px 2px; box-shadow: 1px 1px 0 var(--ink) }
+button.primary { background: var(--red); color: white; font-size: 18px }
+button.primary:hover { background: #ad311c }
+
+.progress { display: flex; gap: 28px; align-items: start; margin: 0 }
+.progress div { display: grid; gap: 3px }
+.progress dt { color: var(--soft-ink); font-size: 11px; font-weight: 700; letter-spacing: 0.08em; text-transform: uppercase }
+.progress dd { margin: 0 }
+.age { font: 700 17px / 20px var(--font-serif) }
+.pips { display: flex; gap: 3px; padding-top: 2px }
+.pips i { width: 11px; height: 15px; border: 2px solid var(--ink); background: var(--snow) }
+.pips i.spent { background: var(--ink) }
+
+.picture { display: block; width: 100%; height: auto; aspect-ratio: 4 / 3 }
+
+.desk { display: grid; grid-template-columns: minmax(0, 11fr) minmax(0, 9fr); gap: 16px 30px; align-items: start }
+.stage { position: relative; overflow: hidden; box-shadow: 6px 6px 0 #22263b26 }
+.controls { display: grid; grid-row: span 2; gap: 18px }
+.welcome p { margin-top: 6px; font: 17px / 1.45 var(--font-serif) }
+
+.choices { display: flex; flex-wrap: wrap; gap: 8px; margin: 0; padding: 0; border: 0 }
+.choices legend { margin-bottom: 8px; padding: 0 }
+
+.choice {
+  display: flex;
+  gap: 7px;
+  align-items: center;
+  padding: 7px 13px 7px 10px;
+  border: 2px solid var(--ink);
+  border-radius: 18px 18px 18px 3px;
+  background: var(--snow);
+  font-size: 14px;
+  font-weight: 700;
+  cursor: pointer;
+}
+
+.choice input { width: 13px; height: 13px; margin: 0; border: 2px solid var(--ink); border-radius: 50%; appearance: none; background: var(--thread, var(--snow)); outline: 0 }
+.choice:hover { background: var(--cream) }
+.choice:has(:checked) { background: var(--ink); color: var(--snow) }
+.choice input:checked { border-color: var(--snow) }
+.choice:has(:focus-visible) { outline: 3px solid var(--red); outline-offset: 2px }
+
+@media (max-width: 860px) {
+  .desk { grid-template-columns: minmax(0, 1fr) }
+  .controls { grid-row: auto }
+  .progress { flex: 1 1 100%; gap: 12px; justify-content: space-between }
+  .age { font-size: 15px }
+}

@@ -1,12 +1,51 @@
 import test_tabs { css, open_tab }
+import ./reader { age, on_stage, pass }
 
 with test_tabs
 
-test "a gap leads to the next panel" {
+test "the first panel is the takeoff, with twelve to spend and nothing to choose" {
   tab = open_tab("/")
-  tab.click("Let a blink pass")
-  expect tab.attribute(css("#stage"), "aria-label") == "The strap on his left boot slips one hole."
-  tab.type("Gap", "30")
-  tab.click("Let 20 years pass")
-  expect tab.texts(css(".age")) == ["20 years, 0.1 seconds"]
+  expect on_stage(tab) == "Two o'clock on a Sunday in February. Arvid, who is 22, leaves the ramp."
+  expect tab.is_visible("12 panels left") and age(tab) == "0 seconds"
+  expect tab.count(css(".choice")) == 0
+}
+
+test "the age is the exact sum of the gaps" {
+  tab = open_tab("/")
+  for gap in ["a blink", "20 years", "12 hours", "12 hours", "30 seconds", "30 seconds"] {
+    pass(tab, gap)
+  }
+
+  expect age(tab) == "20 years, 1 day, 1 minute, 0.1 seconds"
+  expect tab.is_visible("6 panels left")
+}
+
+test "a choice is spoken in its panel, and changes what happens next" {
+  tab = open_tab("/")
+  pass(tab, "a blink")
+  expect tab.texts(css(".choice"))
+    == ["Reach for the strap", "Grin for the camera", "Hum the old waltz", "Let it be"]
+  tab.click("Reach for the strap")
+  expect on_stage(tab) == "The strap on his left boot slips one hole. “Oh no you don't.”"
+  pass(tab, "5 seconds")
+  expect on_stage(tab) == "He lands at 70 meters, one knee bent, as if it were easy."
+  expect tab.is_checked("Let it be")
+}
+
+test "a choice that's changed before moving on has no effect" {
+  other = each("Grin for the camera", "Let it be")
+  tab = open_tab("/")
+  pass(tab, "a blink")
+  tab.click("Reach for the strap")
+  tab.click(other)
+  expect tab.is_checked(other) and not tab.is_checked("Reach for the strap")
+  pass(tab, "5 seconds")
+  expect on_stage(tab).contains("A leg breaks.")
+}
+
+test "an event that was missed by a long way is shown as a snapshot, with its age" {
+  tab = open_tab("/")
+  pass(tab, "10 years")
+  expect on_stage(tab)
+    == "A snapshot from 6 years ago. Liv marries the dentist. Everyone's smile is perfect."
 }

@@ -1,7 +1,7 @@
 // The comic itself. The claims on Story are the brief's rules, so no handler can break them.
 import ./changes { Change, headline, is_most_consequential }
 import ./choices { Choice }
-import ./clock { Gap, blink, year }
+import ./clock { Gap, blink, second, year }
 import ./world { World }
 
 // The takeoff, and twelve more.
@@ -20,6 +20,14 @@ pub type Panel {
 pub fn Panel.departure(self) -> World {
   if @choice is some(choice) { @world.choosing(choice) } else { @world }
 }
+
+// How long before the reader's arrival the change in this panel happened.
+pub fn Panel.lateness(self) -> Int {
+  if @shown is :event(event) { @world.now - event.at } else { 0 }
+}
+
+// Whether the reader has missed the event. The older the story is, the longer its news stays fresh.
+pub fn Panel.is_late(self) -> Bool { @lateness() > (@world.now / 4).clamp(3 * second, 2 * year) }
 
 spec fn follows(earlier: Panel, later: Panel) -> Bool {
   blink <= later.gap <= 20 * year
@@ -48,6 +56,13 @@ pub fn Story.age(self) -> Int {
   claim result == @panels.sum(panel => panel.gap)
 
   @latest().world.now
+}
+
+// The world at the moment of the change that a panel shows.
+pub fn Story.moment_shown(self, index: Int) -> World {
+  panel = @panels[index]
+  if index == 0 { return panel.world }
+  @panels[index - 1].departure().after(panel.gap - panel.lateness())
 }
 
 // Spends a panel, and returns false if there's none left.

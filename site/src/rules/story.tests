@@ -40,3 +40,12 @@ test "every panel after the first has a choice to make" (picks: List<(u8, u8)>) 
     expect story.choose(choices[Int(choice) % choices.size])
   }
 }
+
+test "a panel's event is drawn from the world in which it happened" {
+  var story = Story()
+  expect story.jump(blink) and story.choose(:reach_for_strap) and story.jump(20 * year)
+  moment = story.moment_shown(2)
+  expect moment.now == 3 * year + 130 * 86_400_000 and moment.past.saw(:lands)
+  expect moment.past.happened.last() == :marries_the_dentist
+  expect story.panels[2].is_late() and not story.panels[1].is_late()
+}

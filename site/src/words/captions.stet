@@ -1,17 +1,27 @@
 // The narrator's line at the top of each panel.
 import ../rules/changes { Change, Drift }
+import ../rules/clock { roughly }
 import ../rules/events { Event }
 import ../rules/measures {
   heartbeats, light, meters_flown, season, spell_length, spruce_nanometers,
 }
 import ../rules/story { Story }
 import ../rules/world { World }
+import ./balloons { balloon }
 
 const orbit_meters_per_millisecond = 30
 
 pub fn panel_caption(story: Story, index: Int) -> Text {
   panel = story.panels[index]
   caption(panel.shown, story.panels[max(index - 1, 0)].world, panel.world)
+}
+
+// All that a panel says, for someone who can't see it.
+pub fn transcript(story: Story, index: Int) -> Text {
+  panel = story.panels[index]
+  snapshot = if panel.is_late() { "A snapshot from {roughly(panel.lateness())} ago. " } else { "" }
+  speech = if panel.choice is some(choice) { " “{balloon(choice)}”" } else { "" }
+  snapshot + panel_caption(story, index) + speech
 }
 
 fn caption(change: Change, before: World, after: World) -> Text {

@@ -1,0 +1,17 @@
+// What a reader does and sees, for the page tests.
+import test_tabs { BrowserTab, css, wait }
+import ./rules/clock
+
+// Picks the gap that has this name, and lets it pass.
+pub fn pass(tab: BrowserTab, name: Str) {
+  rung = clock.gaps.find_where(gap => clock.gap_name(gap) == name) else panic("there's no such gap")
+  tab.type("Gap", "{rung}")
+  tab.click("Let {name} pass")
+  wait(1s)
+}
+
+pub fn on_stage(tab: BrowserTab) -> Text {
+  tab.attribute(css("#stage > canvas"), "aria-label") else panic("the stage has no label")
+}
+
+pub fn age(tab: BrowserTab) -> Text { tab.texts(css(".age")).join("") }
