@@ -1,5 +1,6 @@
 import ./choice_picker { ChoicePicker }
 import ./desk
+import ./gap_picker { GapPicker }
 import ./picture { Picture }
 import ./rules/clock
 import ./rules/story { most_panels }
@@ -16,17 +17,7 @@ view Page() {
       </div>
       <div class="controls">
         if desk.story.panels.size == 1 { <Welcome/> } else { <ChoicePicker/> }
-        <input
-          type="range"
-          aria-label="Gap"
-          min="0"
-          max={clock.gaps.size - 1}
-          value={desk.rung}
-          on.input={desk.set_rung(value)}
-        />
-        <button class="primary" disabled={desk.story.panels_left() == 0} on.click={desk.jump()}>
-          "Let {clock.gap_name(desk.gap)} pass"
-        </button>
+        if desk.story.panels_left() > 0 { <GapPicker/> }
       </div>
     </main>
   </div>

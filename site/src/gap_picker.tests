@@ -1,0 +1,70 @@
+import test_tabs { BrowserTab, css, open_tab, wait }
+import ./reader { age, pass }
+
+with test_tabs
+
+// Which cells of a lane have a class, counting from 0 for a blink.
+fn marked(tab: BrowserTab, thread: Str, class: Str) -> List<Int> {
+  var rungs = List<Int>()
+  for rung in 0..31 {
+    if tab.count(css(".lane[data-thread={thread}] .{class}:nth-child({rung + 1})")) == 1 {
+      rungs.push(rung)
+    }
+  }
+
+  rungs
+}
+
+test "the strap's lane shows when it can be caught, and follows the choice that's picked" {
+  tab = open_tab("/")
+
+  // It can be reached for from a blink to 2 seconds, and its buckle is in the snow from 5 seconds
+  // to 5 minutes.
+  expect marked(tab, "strap", "chance") == [0, 1, 2, 3, 4, 5, 7, 8, 9, 10, 11]
+  expect marked(tab, "strap", "event") == [0, 4, 6, 12, 28]
+  pass(tab, "a blink")
+  tab.click("Reach for the strap")
+  expect marked(tab, "strap", "chance") == []
+  expect marked(tab, "strap", "event") == [3, 6, 14, 28]
+}
+
+test "the outlook names what a gap is in time for, and those are the choices on arrival" {
+  tab = open_tab("/")
+  tab.type("Gap", "4")
+  promised = tab.texts(css(".in-time > *"))
+  expect promised == ["Reach for the strap", "Find Liv in the crowd", "Lean out over the tips"]
+  expect tab.texts(css(".too-late > *")) == ["Grin for the camera", "Stick out your tongue"]
+  pass(tab, "1 second")
+  expect tab.texts(css(".choice")) == promised + ["Hum the old waltz", "Let it be"]
+}
+
+test "a long list of lost chances is cut short, with a count of the rest" {
+  tab = open_tab("/")
+  tab.type("Gap", "7")
+  expect tab.texts(css(".too-late span")).size == 4
+  expect tab.texts(css(".too-late em")) == ["and 4 more"]
+}
+
+test "the gap stops at a blink and at twenty years" {
+  tab = open_tab("/")
+  for _ in 0..5 { tab.click("Shorter") }
+  expect tab.is_visible("Let a blink pass")
+  tab.click("Longer")
+  expect tab.is_visible("Let 0.2 seconds pass")
+  tab.type("Gap", "30")
+  tab.click("Longer")
+  expect tab.is_visible("Let 20 years pass")
+}
+
+test "a press on a cell of the ruler picks that cell's gap, and Enter lets it pass" {
+  tab = open_tab("/")
+  cell = tab.bounding_box(css(".lane[data-thread=hill] .cell:nth-child(18)"))
+  lanes = tab.bounding_box(css(".lanes"))
+  tab.point_at(css(".lanes"), cell.x - lanes.x + cell.width / 2.0, cell.y - lanes.y + 4.0)
+  tab.pointer_down()
+  tab.pointer_up()
+  expect tab.is_visible("Let 1 day pass")
+  tab.press("enter")
+  wait(1s)
+  expect age(tab) == "1 day"
+}
