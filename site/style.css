@@ -76,7 +76,7 @@ button.primary:hover { background: #ad311c }
 
 .picture { display: block; width: 100%; height: auto; aspect-ratio: 4 / 3 }
 
-.desk { display: grid; grid-template-columns: minmax(0, 11fr) minmax(0, 9fr); gap: 16px 30px; align-items: start }
+.desk { display: grid; grid-template-columns: minmax(0, 11fr) minmax(0, 9fr); grid-template-rows: auto 1fr; gap: 20px 30px; align-items: start }
 .stage { position: relative; overflow: hidden; box-shadow: 6px 6px 0 #22263b26 }
 .controls { display: grid; grid-row: span 2; gap: 18px }
 .welcome p { margin-top: 6px; font: 17px / 1.45 var(--font-serif) }

@@ -1,6 +1,7 @@
 import ./choice_picker { ChoicePicker }
 import ./desk
 import ./gap_picker { GapPicker }
+import ./meanwhile { Meanwhile }
 import ./picture { Picture }
 import ./rules/clock
 import ./rules/story { most_panels }
@@ -19,6 +20,7 @@ view Page() {
         if desk.story.panels.size == 1 { <Welcome/> } else { <ChoicePicker/> }
         if desk.story.panels_left() > 0 { <GapPicker/> }
       </div>
+      <Meanwhile story={desk.story}/>
     </main>
   </div>
 }

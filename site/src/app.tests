@@ -49,3 +49,18 @@ test "an event that was missed by a long way is shown as a snapshot, with its ag
   expect on_stage(tab)
     == "A snapshot from 6 years ago. Liv marries the dentist. Everyone's smile is perfect."
 }
+
+test "the rest of a gap's events are listed, with the three greatest on top" {
+  tab = open_tab("/")
+  pass(tab, "0.5 seconds")
+  expect on_stage(tab) == "Down by the fence, Liv looks up from pouring coffee."
+  expect tab.texts(css(".meanwhile > ul li")) == [
+    "The strap on his left boot slips one hole.",
+    "A crow steps off a little spruce beside the landing.",
+    "The man from the Valley Post fires his only flashbulb.",
+  ]
+  tab.click("and 1 smaller thing")
+  expect tab.texts(css("details li")) == ["His heart beats. It has about two billion to go."]
+  pass(tab, "a blink")
+  expect tab.is_visible("Nothing else worth a panel.") and tab.count(css(".meanwhile li")) == 0
+}

@@ -63,3 +63,17 @@ pub fn headline(before: World, after: World) -> Change {
   drifts = Drift.all.filter(drift => has_changed(:drift(drift), before, after))
   :drift(drifts.max_by(drift => drift.weight) else panic("the Earth always moves"))
 }
+
+// The rest of a gap's events, apart from its headline. Each list is in order of time.
+pub data Unseen { greatest: List<Event>, others: List<Event> }
+
+pub fn unseen(before: World, after: World) -> Unseen {
+  shown = headline(before, after)
+  events = news(before, after).filter(event => :event(event) != shown)
+  var greatest = events.sorted_by(event => -event.weight)
+  greatest.truncate(3)
+  Unseen {
+    greatest: events.filter(event => greatest.has(event)),
+    others: events.filter(event => not greatest.has(event)),
+  }
+}
