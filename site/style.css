@@ -79,7 +79,9 @@ button.primary:hover { background: #ad311c }
 .desk { display: grid; grid-template-columns: minmax(0, 11fr) minmax(0, 9fr); grid-template-rows: auto 1fr; gap: 20px 30px; align-items: start }
 .stage { position: relative; overflow: hidden; box-shadow: 6px 6px 0 #22263b26 }
 .controls { display: grid; grid-row: span 2; gap: 18px }
-.welcome p { margin-top: 6px; font: 17px / 1.45 var(--font-serif) }
+.note { display: grid; gap: 6px }
+.note button { margin-top: 10px }
+.note p { font: 17px / 1.45 var(--font-serif) }
 
 .choices { display: flex; flex-wrap: wrap; gap: 8px; margin: 0; padding: 0; border: 0 }
 .choices legend { margin-bottom: 8px; padding: 0 }

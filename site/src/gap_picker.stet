@@ -83,7 +83,7 @@ view Outlook() {
   <dl class="outlook">
     <dt>"In time to"</dt>
     <dd class="in-time">
-      <Chances choices={@ahead[desk.rung].chances} otherwise="Nothing but hum"/>
+      <Chances choices={@ahead[desk.rung].chances} otherwise="Hum, and no more"/>
     </dd>
     <dt>"Too late to"</dt>
     <dd class="too-late">

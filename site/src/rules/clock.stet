@@ -72,3 +72,6 @@ pub fn roughly(time: Int) -> Text { spell_parts(time)[0] }
 pub fn gap_name(gap: Gap) -> Text {
   if gap == blink { "a blink" } else { exactly(gap) }
 }
+
+// Where a gap falls on a logarithmic scale, from 0 for a blink to 1 for twenty years.
+pub fn share_of_ruler(gap: Gap) -> F64 { (F64(gap) / blink).ln() / (20.0 * year / blink).ln() }

@@ -1,0 +1,41 @@
+.so-far { margin-top: 26px; padding-top: 14px; border-top: 2px solid var(--ink) }
+.so-far h2 { margin-bottom: 12px }
+
+.strip { --panel: 180px; display: flex; flex-wrap: wrap; gap: 16px 0; margin: 0; padding: 0; list-style: none }
+li { --gutter: calc(24px + 62px * var(--share, 0)); display: flex; flex: 0 1 calc(var(--panel) + var(--gutter)); min-width: 0; margin: 0 }
+li :global(.picture) { flex: 1; min-width: 0; align-self: start }
+.so-far li:first-child { --gutter: 0px }
+
+.gutter {
+  display: grid;
+  flex: 0 0 var(--gutter);
+  place-items: center;
+  color: var(--red);
+  font: italic 700 calc(13px + 10px * var(--share)) / 1 var(--font-serif);
+  white-space: nowrap;
+  writing-mode: vertical-rl;
+}
+
+/* Each row is stretched to the margins, so a row of long gaps has smaller panels. */
+.finished { --panel: 288px; gap: 22px 0; padding: 28px 28px 28px 4px; border: 2px solid var(--ink); background: var(--snow); box-shadow: 6px 6px 0 #22263b26 }
+.finished li { flex-grow: 1 }
+
+.card-face { display: grid; flex: 1; gap: 7px; align-content: center; margin-left: 24px; padding: 14px 20px; font: 16px / 1.3 var(--font-serif) }
+.card-face > * { margin: 0 }
+.title-card .card-face { background: var(--red); color: white; font-style: italic }
+.title-card h2 { outline: 0; font: 900 38px / 1 var(--font-sans); letter-spacing: -0.02em; text-transform: uppercase }
+.end-card .card-face { background: var(--ink); color: var(--snow) }
+.end-card h3 { color: var(--cream); font: italic 700 28px var(--font-serif) }
+
+/* On a phone the strip is read downward, and a longer gap takes longer to scroll past. */
+@media (max-width: 720px) {
+  .so-far .strip { --panel: 100px }
+  .so-far li { --gutter: calc(18px + 22px * var(--share, 0)) }
+  .so-far .gutter { font-size: 12px }
+  .finished { display: block; padding: 12px }
+  .finished li { --gutter: calc(30px + 130px * var(--share, 0)); flex-direction: column }
+  .finished li :global(.picture) { flex: none }
+  .finished .gutter { writing-mode: horizontal-tb }
+  .card-face { margin: 0; padding: 28px 20px }
+  .end-card { margin-top: 30px }
+}

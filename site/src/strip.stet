@@ -1,0 +1,42 @@
+// The panels side by side, with gutters that widen as the gaps do.
+import ./picture { Picture }
+import ./rules/clock { exactly, gap_name, share_of_ruler }
+import ./rules/story { Story }
+import ./words/ending
+
+pub view StripSoFar(story: Story) {
+  <section class="so-far">
+    <h2>"Your strip so far"</h2>
+    <ol class="strip"><Panels story={story} sharpness={1.0}/></ol>
+  </section>
+}
+
+pub view FinishedStrip(story: Story) {
+  <ol class="strip finished">
+    <li class="title-card">
+      <div class="card-face">
+        <p>"A comic in thirteen panels"</p>
+        <h2 id="title" tabindex="-1">{ending.title(story)}</h2>
+        <p>{exactly(story.age())}</p>
+      </div>
+    </li>
+    <Panels story={story} sharpness={1.5}/>
+    <li class="end-card">
+      <div class="card-face">
+        <h3>"The End"</h3>
+        for line in ending.epilogue(story) { <p>{line}</p> }
+      </div>
+    </li>
+  </ol>
+}
+
+view Panels(story: Story, sharpness: F64) {
+  for index, panel in story.panels key index {
+    <li style.--share={if index == 0 { 0.0 } else { share_of_ruler(panel.gap) }}>
+      <span class="gutter">
+        if index > 0 { {gap_name(panel.gap)} }
+      </span>
+      <Picture story={story} index={index} sharpness={sharpness}/>
+    </li>
+  }
+}

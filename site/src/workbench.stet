@@ -1,0 +1,41 @@
+// The page while a strip is being made.
+import ./choice_picker { ChoicePicker }
+import ./desk
+import ./gap_picker { GapPicker }
+import ./meanwhile { Meanwhile }
+import ./picture { Picture }
+import ./strip { StripSoFar }
+
+pub view Workbench() {
+  <main>
+    <div class="desk">
+      <div id="stage" class="stage">
+        <Picture story={desk.story} index={desk.story.panels.size - 1} sharpness={3.0}/>
+      </div>
+      <div class="controls">
+        if desk.story.panels.size == 1 { <Welcome/> } else { <ChoicePicker/> }
+        if desk.story.panels_left() > 0 { <GapPicker/> } else { <LastPanel/> }
+      </div>
+      <Meanwhile story={desk.story}/>
+    </div>
+    if desk.story.panels.size > 1 { <StripSoFar story={desk.story}/> }
+  </main>
+}
+
+view Welcome() {
+  <section class="note">
+    <h2>"You have twelve more panels."</h2>
+    <p>
+      "Pick how much time passes before each one, from a blink to twenty years, and make one small "
+      "choice where you arrive. Whatever you jump past happens without you."
+    </p>
+  </section>
+}
+
+view LastPanel() {
+  <section class="note">
+    <h2>"That was your last panel."</h2>
+    <p>"Make its choice, if you like, and then read the whole thing through."</p>
+    <button class="primary" on.click={desk.finish()}>"Finish the strip"</button>
+  </section>
+}
