@@ -65,6 +65,13 @@ button:active, .button:active { translate: 2px 2px; box-shadow: 1px 1px 0 var(--
 button.primary { background: var(--red); color: white; font-size: 18px }
 button.primary:hover { background: #ad311c }
 
+button.small { padding: 4px 10px; box-shadow: 2px 2px 0 var(--ink); font-size: 13px }
+
+.actions { display: flex; flex-wrap: wrap; gap: 12px; justify-content: end; margin-bottom: 18px }
+.actions button { font-size: 15px }
+.alert { margin-bottom: 16px }
+dialog, .toast { border: 2px solid var(--ink); border-radius: 0; background: var(--snow) }
+
 .progress { display: flex; gap: 28px; align-items: start; margin: 0 }
 .progress div { display: grid; gap: 3px }
 .progress dt { color: var(--soft-ink); font-size: 11px; font-weight: 700; letter-spacing: 0.08em; text-transform: uppercase }

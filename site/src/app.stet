@@ -1,25 +1,56 @@
+import router
+import widgets/dialog
+import widgets/toasts
 import ./desk
+import ./reading { Reading }
 import ./rules/clock
-import ./rules/story { most_panels }
-import ./strip { FinishedStrip }
+import ./rules/script
+import ./rules/story { Story, most_panels }
+import ./shelf { Shelf }
 import ./workbench { Workbench }
 
+// A link can carry a finished strip. Reading it leaves the reader's own story as it was.
+live link = router.query("strip")
+live linked_story = finished_story(@link else "")
+
+fn finished_story(text: Str) -> Story? {
+  story = try script.replay(text)
+  if story.is_finished { story } else { none }
+}
+
 view Page() {
-  <div class="page">
+  <div class="page light">
     <header>
       <h1>"The Gap " <span>"Between"</span> " Panels"</h1>
-      if desk.story.is_finished {
-        <button class="primary" on.click={desk.start_again()}>"Start another"</button>
-      } else {
-        <Progress/>
-      }
+      if @linked_story is none and not desk.story.is_finished { <Progress/> }
     </header>
-    if desk.story.is_finished {
-      <main><FinishedStrip story={desk.story}/></main>
+    if @linked_story is some(story) {
+      <Reading story={story}>
+        <button class="primary" on.click={leave_link()}>"Make your own"</button>
+      </Reading>
     } else {
-      <Workbench/>
+      if @link is not none {
+        <p class="alert" role="alert">
+          "That link doesn't hold a whole strip, so here is your own."
+        </p>
+      }
+      if desk.story.is_finished {
+        <Reading story={desk.story}>
+          <button class="primary" on.click={desk.start_again()}>"Start another"</button>
+        </Reading>
+      } else {
+        <Workbench/>
+      }
     }
+    <Shelf/>
+    <dialog.ConfirmDialog/>
+    <toasts.ToastList/>
   </div>
+}
+
+fn leave_link() {
+  if desk.story.is_finished { desk.start_again() }
+  router.push("?")
 }
 
 view Progress() {

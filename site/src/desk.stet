@@ -1,12 +1,20 @@
-// The story that the reader is making, and the gap that they have in mind.
+// The story that the reader is making, the gap that they have in mind, and their finished strips.
+import storage
 import ./rules/choices { Choice }
 import ./rules/clock { gaps }
+import ./rules/script
 import ./rules/story { Story }
 
 // Half a second, which is in time for most of what can be done in the air.
 const first_rung = 3
 
-pub var story = Story()
+live saved_story = storage.slot<Text>("story", "")
+live saved_shelf = storage.slot<List<Text>>("shelf", [])
+
+pub live story = script.replay(@saved_story.value) else Story()
+
+// The newest is first.
+pub live shelf = @saved_shelf.value.reversed().filter_map(text => script.replay(text))
 
 // A position in the list of gaps.
 pub var rung = first_rung
@@ -14,13 +22,23 @@ pub live gap = gaps[@rung]
 
 pub fn set_rung(rung: Int) { @rung = rung.clamp(0, gaps.size - 1) }
 
-pub fn choose(choice: Choice?) { _ = @story.choose(choice) }
+// Makes a move, and saves the story if it allowed that.
+fn make_move(move: fn(edit Story) -> Bool) {
+  var next = copy @story
+  if move(edit next) { @saved_story.set(script.write(next)) }
+}
 
-pub fn jump() { _ = @story.jump(@gap) }
+pub fn choose(choice: Choice?) { make_move((edit story) => story.choose(choice)) }
 
-pub fn finish() { _ = @story.finish() }
+pub fn jump() { make_move((edit story) => story.jump(@gap)) }
+
+pub fn finish() {
+  make_move((edit story) => story.finish())
+  text = script.write(@story)
+  @saved_shelf.change(it => if not it.has(text) { it.push(text) })
+}
 
 pub fn start_again() {
-  @story = Story()
+  @saved_story.set("")
   @rung = first_rung
 }

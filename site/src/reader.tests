@@ -16,7 +16,7 @@ pub fn on_stage(tab: BrowserTab) -> Text {
 
 pub fn age(tab: BrowserTab) -> Text { tab.texts(css(".age")).join("") }
 
-pub fn finish(tab: BrowserTab) {
+pub fn finish_strip(tab: BrowserTab) {
   tab.click("Finish the strip")
   wait(1s)
 }

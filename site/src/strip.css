@@ -1,5 +1,5 @@
 .so-far { margin-top: 26px; padding-top: 14px; border-top: 2px solid var(--ink) }
-.so-far h2 { margin-bottom: 12px }
+.so-far header { display: flex; align-items: center; justify-content: space-between; margin-bottom: 14px }
 
 .strip { --panel: 180px; display: flex; flex-wrap: wrap; gap: 16px 0; margin: 0; padding: 0; list-style: none }
 li { --gutter: calc(24px + 62px * var(--share, 0)); display: flex; flex: 0 1 calc(var(--panel) + var(--gutter)); min-width: 0; margin: 0 }

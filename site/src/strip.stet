@@ -4,9 +4,9 @@ import ./rules/clock { exactly, gap_name, share_of_ruler }
 import ./rules/story { Story }
 import ./words/ending
 
-pub view StripSoFar(story: Story) {
+pub view StripSoFar(story: Story, children: view()) {
   <section class="so-far">
-    <h2>"Your strip so far"</h2>
+    <header><h2>"Your strip so far"</h2> children()</header>
     <ol class="strip"><Panels story={story} sharpness={1.0}/></ol>
   </section>
 }

@@ -1,5 +1,5 @@
 import test_tabs { css, open_tab }
-import ./reader { age, finish, pass }
+import ./reader { age, finish_strip, pass }
 
 with test_tabs
 
@@ -20,7 +20,7 @@ test "the last panel has a choice but no gap, and then the strip is finished" {
   pass(tab, "a blink")
   expect tab.count(css("[aria-label=Gap]")) == 0
   tab.click("Shout something")
-  finish(tab)
+  finish_strip(tab)
   expect tab.count(css(".finished canvas")) == 13 and tab.count(css(".choice")) == 0
   expect tab.texts(css(".title-card :is(h2, p)"))
     == ["A comic in thirteen panels", "About One Second", "1.2 seconds"]
@@ -43,6 +43,6 @@ test "a strip fits a phone, both on the way and at the end" {
     pass(tab, "20 years")
   }
 
-  finish(tab)
+  finish_strip(tab)
   expect tab.is_visible("The Long Way Down") and not tab.overflows_horizontally(css("html"))
 }

@@ -1,4 +1,5 @@
 // The page while a strip is being made.
+import widgets/dialog
 import ./choice_picker { ChoicePicker }
 import ./desk
 import ./gap_picker { GapPicker }
@@ -18,8 +19,23 @@ pub view Workbench() {
       </div>
       <Meanwhile story={desk.story}/>
     </div>
-    if desk.story.panels.size > 1 { <StripSoFar story={desk.story}/> }
+    if desk.story.panels.size > 1 {
+      <StripSoFar story={desk.story}>
+        <button class="small" on.click={await start_over()}>"Start over"</button>
+      </StripSoFar>
+    }
   </main>
+}
+
+fn start_over() {
+  is_sure = await dialog.confirm(
+    "Throw this strip away?",
+    detail: "Time only moves forward, but Arvid can always jump again.",
+    accept: "Throw it away",
+    decline: "Keep going",
+    is_destructive: true,
+  )
+  if is_sure { desk.start_again() }
 }
 
 view Welcome() {

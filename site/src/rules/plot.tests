@@ -85,3 +85,8 @@ test "a life on tour costs him the marriage, unless he listens" {
   expect whole(touring).saw(:liv_leaves)
   expect whole(touring + [:listen]).saw(:marriage_deepens)
 }
+
+test "no two things happen at once, so each can have a panel to itself" (seed: u16) {
+  happened = whole(some_choices(seed)).happened
+  for i in 1..happened.size { expect happened[i - 1].at < happened[i].at }
+}

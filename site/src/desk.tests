@@ -1,0 +1,80 @@
+import test_tabs { css, open_tab, wait }
+import ./reader { age, finish_strip, on_stage, pass }
+
+with test_tabs
+
+const blinks = "100.".repeat(12) + "end"
+
+test "a reload keeps the story, and the choice in its latest panel" {
+  tab = open_tab("/")
+  pass(tab, "a blink")
+  tab.click("Reach for the strap")
+  tab.reload()
+  expect age(tab) == "0.1 seconds" and tab.is_checked("Reach for the strap")
+}
+
+test "two tabs add to the same story, and neither turns its time back" {
+  (one, other) = (open_tab("/"), open_tab("/"))
+  pass(one, "1 year")
+  pass(other, "a blink")
+  pass(one, "1 day")
+  expect age(one) == "1 year, 1 day, 0.1 seconds" and age(other) == age(one)
+}
+
+test "the story goes on if it can't be saved" {
+  tab = open_tab("/")
+  tab.set_storage_full(true)
+  pass(tab, "1 year")
+  pass(tab, "1 day")
+  expect age(tab) == "1 year, 1 day"
+}
+
+test "a saved story that's damaged gives way to a new one" {
+  tab = open_tab("/")
+  tab.store(:local, "story", "\"100-propose\"")
+  tab.reload()
+  expect age(tab) == "0 seconds"
+}
+
+test "starting over asks first" {
+  tab = open_tab("/")
+  pass(tab, "1 year")
+  tab.click("Start over")
+  tab.click("Keep going")
+  expect age(tab) == "1 year"
+  tab.click("Start over")
+  tab.click("Throw it away")
+  expect age(tab) == "0 seconds" and on_stage(tab).contains("leaves the ramp")
+}
+
+test "a finished strip stays on the shelf, and its link shows it in another browser" {
+  tab = open_tab("/")
+  for _ in 0..12 { pass(tab, "a blink") }
+  finish_strip(tab)
+  tab.click("Copy a link")
+  link = tab.copied() else panic("nothing was copied")
+  expect link.ends_with("/?strip={blinks}")
+
+  tab.click("Start another")
+  expect tab.texts(css(".shelf li")) == ["About One Second (1.2 seconds)"]
+  expect tab.is_visible("Between them they show 13 of the 122 things that can happen.")
+  tab.click("About One Second")
+  expect tab.count(css(".finished canvas")) == 13
+
+  friend = open_tab("/?{link.cut('?').1 else ""}", browser: "friend")
+  expect friend.texts(css("#title")) == ["About One Second"] and friend.count(css(".shelf")) == 0
+}
+
+test "reading a link leaves the reader's own story alone" {
+  tab = open_tab("/")
+  pass(tab, "1 year")
+  tab.visit("/?strip={blinks}")
+  tab.click("Make your own")
+  expect age(tab) == "1 year"
+}
+
+test "a link that's been cut short says so" {
+  tab = open_tab("/?strip=100.100.1" + each("", "00"))
+  expect tab.is_visible("That link doesn't hold a whole strip, so here is your own.")
+  expect age(tab) == "0 seconds"
+}
