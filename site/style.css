@@ -25,7 +25,7 @@ html, body { background: var(--paper); color: var(--ink) }
 [data-thread="hill"] { --thread: #8d7bb8 }
 [data-thread="spruce"] { --thread: #3f8f6f }
 
-.page { max-width: 1240px; margin: 0 auto; padding: 18px clamp(12px, 3vw, 32px) 56px }
+.page { background: none; color: var(--ink); max-width: 1240px; margin: 0 auto; padding: 18px clamp(12px, 3vw, 32px) 56px }
 
 .page > header {
   display: flex;
@@ -84,8 +84,11 @@ dialog, .toast { border: 2px solid var(--ink); border-radius: 0; background: var
 .picture { display: block; width: 100%; height: auto; aspect-ratio: 4 / 3 }
 
 .desk { display: grid; grid-template-columns: minmax(0, 11fr) minmax(0, 9fr); grid-template-rows: auto 1fr; gap: 20px 30px; align-items: start }
-.stage { position: relative; overflow: hidden; box-shadow: 6px 6px 0 #22263b26 }
-.controls { display: grid; grid-row: span 2; gap: 18px }
+
+.controls { display: grid; grid-area: 1 / 2 / span 2; gap: 18px }
+
+/* This is room for two rows of choices, so that the ruler stays put from one panel to the next. */
+.controls > :first-child { min-height: 116px; align-content: start }
 .note { display: grid; gap: 6px }
 .note button { margin-top: 10px }
 .note p { font: 17px / 1.45 var(--font-serif) }
@@ -112,9 +115,18 @@ dialog, .toast { border: 2px solid var(--ink); border-radius: 0; background: var
 .choice input:checked { border-color: var(--snow) }
 .choice:has(:focus-visible) { outline: 3px solid var(--red); outline-offset: 2px }
 
+/* Where there's room, a finished strip's buttons go up beside the page's title. */
+@media (min-width: 1040px) {
+  header + main > .actions { width: fit-content; margin: -56px 0 18px auto }
+}
+
 @media (max-width: 860px) {
+  .actions button { flex: 1 0 auto }
   .desk { grid-template-columns: minmax(0, 1fr) }
-  .controls { grid-row: auto }
+  .controls { grid-area: auto }
+  .controls > :first-child { min-height: 0 }
   .progress { flex: 1 1 100%; gap: 12px; justify-content: space-between }
   .age { font-size: 15px }
+  .pips { gap: 2px }
+  .pips i { width: 8px }
 }

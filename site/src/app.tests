@@ -47,7 +47,7 @@ test "an event that was missed by a long way is shown as a snapshot, with its ag
   tab = open_tab("/")
   pass(tab, "10 years")
   expect on_stage(tab)
-    == "A snapshot from 6 years ago. Liv marries the dentist. Everyone's smile is perfect."
+    == "A snapshot from 7 years ago. Liv marries the dentist. Everyone's smile is perfect."
 }
 
 test "the rest of a gap's events are listed, with the three greatest on top" {

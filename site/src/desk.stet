@@ -1,7 +1,7 @@
 // The story that the reader is making, the gap that they have in mind, and their finished strips.
 import storage
 import ./rules/choices { Choice }
-import ./rules/clock { gaps }
+import ./rules/clock { Gap, gaps, share_of_ruler }
 import ./rules/script
 import ./rules/story { Story }
 
@@ -30,9 +30,23 @@ fn make_move(move: fn(edit Story) -> Bool) {
 
 pub fn choose(choice: Choice?) { make_move((edit story) => story.choose(choice)) }
 
-pub fn jump() { make_move((edit story) => story.jump(@gap)) }
+pub fn slide_time(gap: Gap) -> Duration {
+  Duration.from_ms((450.0 + 500.0 * share_of_ruler(gap)).to_int_clamped())
+}
 
+// This runs for as long as the panels slide. A spent panel can't be had back, so a double click
+// mustn't spend two.
+pub action jump() {
+  skip if running
+
+  make_move((edit story) => story.jump(@gap))
+  Window.scroll_into_view("stage")
+  await sleep(slide_time(@gap))
+}
+
+// The Finish button appears where the last gap's button was, so it too waits for the slide.
 pub fn finish() {
+  if jump.running { return }
   make_move((edit story) => story.finish())
   text = script.write(@story)
   @saved_shelf.change(it => if not it.has(text) { it.push(text) })

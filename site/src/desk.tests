@@ -59,6 +59,8 @@ test "a finished strip stays on the shelf, and its link shows it in another brow
   expect tab.texts(css(".shelf li")) == ["About One Second (1.2 seconds)"]
   expect tab.is_visible("Between them they show 13 of the 122 things that can happen.")
   tab.click("About One Second")
+  wait(100ms)
+  expect tab.is_focused(css("#title"))
   expect tab.count(css(".finished canvas")) == 13
 
   friend = open_tab("/?{link.cut('?').1 else ""}", browser: "friend")

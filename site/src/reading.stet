@@ -9,6 +9,14 @@ import ./words/ending { title }
 
 // `children` is the way on from here.
 pub view Reading(story: Story, children: view()) {
+  // The strip may have been opened from far down the page, or by a button that has now gone.
+  task go_to_title {
+    restart on story
+
+    await next_draw()
+    Window.focus("title")
+  }
+
   <main>
     <div class="actions">
       <button on.click={await save_picture(story)}>"Save as a picture"</button>

@@ -4,20 +4,18 @@ import ./choice_picker { ChoicePicker }
 import ./desk
 import ./gap_picker { GapPicker }
 import ./meanwhile { Meanwhile }
-import ./picture { Picture }
+import ./stage { Stage }
 import ./strip { StripSoFar }
 
 pub view Workbench() {
   <main>
     <div class="desk">
-      <div id="stage" class="stage">
-        <Picture story={desk.story} index={desk.story.panels.size - 1} sharpness={3.0}/>
-      </div>
+      <Stage/>
+      <Meanwhile story={desk.story}/>
       <div class="controls">
         if desk.story.panels.size == 1 { <Welcome/> } else { <ChoicePicker/> }
         if desk.story.panels_left() > 0 { <GapPicker/> } else { <LastPanel/> }
       </div>
-      <Meanwhile story={desk.story}/>
     </div>
     if desk.story.panels.size > 1 {
       <StripSoFar story={desk.story}>

@@ -66,8 +66,11 @@ fn spell_parts(time: Int) -> List<Text> {
 // Says a length of time with nothing left out, as in "20 years, 3 days, 0.1 seconds".
 pub fn exactly(time: Int) -> Text { spell_parts(time).join(", ") }
 
-// Says only the largest part of a length of time, as in "20 years".
-pub fn roughly(time: Int) -> Text { spell_parts(time)[0] }
+// Says a length of time to the nearest of its largest unit, as in "20 years".
+pub fn roughly(time: Int) -> Text {
+  unit = [year, day, hour, minute].first_where(unit => unit <= time) else blink
+  exactly((time + unit / 2) / unit * unit)
+}
 
 pub fn gap_name(gap: Gap) -> Text {
   if gap == blink { "a blink" } else { exactly(gap) }

@@ -7,7 +7,8 @@ expect exactly(630_720_000_100) == "20 years, 0.1 seconds"
 expect exactly(year + 364 * day + 23 * hour + 59 * minute + 59_999)
   == "1 year, 364 days, 23 hours, 59 minutes, 59.999 seconds"
 
-expect roughly(3 * day + 23 * hour) == "3 days"
+expect roughly(3 * day + 11 * hour) == "3 days" and roughly(14 * day - 3500) == "14 days"
+expect roughly(year - hour) == "1 year" and roughly(1200) == "1.2 seconds"
 expect gap_name(100) == "a blink" and gap_name(200) == "0.2 seconds"
 
 test "the gaps on offer climb from a blink to twenty years" {

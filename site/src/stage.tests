@@ -1,0 +1,34 @@
+import test_tabs { css, open_tab, role, wait }
+import ./reader { age, pass }
+
+with test_tabs
+
+test "the gutter slides past with the gap's name in it" {
+  tab = open_tab("/")
+  tab.click("Let 0.5 seconds pass")
+  expect tab.texts(css(".behind .gutter")) == ["0.5 seconds"]
+  wait(1s)
+  expect tab.count(css(".behind")) == 0
+}
+
+test "a double click spends only one panel" {
+  tab = open_tab("/")
+  tab.double_click("Let 0.5 seconds pass")
+  wait(1s)
+  expect age(tab) == "0.5 seconds" and tab.is_visible("11 panels left")
+}
+
+test "a stray click on Finish doesn't cost the last panel its choice" {
+  tab = open_tab("/")
+  tab.store(:local, "story", "\"{"100.".repeat(10)}100\"")
+  tab.click("Let 0.5 seconds pass")
+  tab.click("Finish the strip")
+  wait(1s)
+  expect tab.is_visible("Shout something")
+}
+
+test "a screen reader is told of each new panel" {
+  tab = open_tab("/")
+  pass(tab, "a blink")
+  expect tab.texts(css("main [role=status]")) == ["The strap on his left boot slips one hole."]
+}
