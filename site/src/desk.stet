@@ -1,4 +1,5 @@
 // The story that the reader is making, the gap that they have in mind, and their finished strips.
+import json { Json }
 import storage
 import ./rules/choices { Choice }
 import ./rules/clock { Gap, gaps, share_of_ruler }
@@ -8,13 +9,16 @@ import ./rules/story { Story }
 // Half a second, which is in time for most of what can be done in the air.
 const first_rung = 3
 
+data SavedShelf { scripts: List<Text> = [] }
+SavedShelf is Json
+
 live saved_story = storage.slot<Text>("story", "")
-live saved_shelf = storage.slot<List<Text>>("shelf", [])
+live saved_shelf = storage.slot("shelf", SavedShelf {})
 
 pub live story = script.replay(@saved_story.value) else Story()
 
 // The newest is first.
-pub live shelf = @saved_shelf.value.reversed().filter_map(text => script.replay(text))
+pub live shelf = @saved_shelf.value.scripts.reversed().filter_map(text => script.replay(text))
 
 // A position in the list of gaps.
 pub var rung = first_rung
@@ -49,7 +53,7 @@ pub fn finish() {
   if jump.running { return }
   make_move((edit story) => story.finish())
   text = script.write(@story)
-  @saved_shelf.change(it => if not it.has(text) { it.push(text) })
+  @saved_shelf.change(it => if not it.scripts.has(text) { it.scripts.push(text) })
 }
 
 pub fn start_again() {
