@@ -64,3 +64,9 @@ test "the rest of a gap's events are listed, with the three greatest on top" {
   pass(tab, "a blink")
   expect tab.is_visible("Nothing else worth a panel.") and tab.count(css(".meanwhile li")) == 0
 }
+
+test "nothing that a reader does at random breaks the page" {
+  set_time_limit(2m)
+
+  open_tab("/").run_random_steps(80)
+}

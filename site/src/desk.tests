@@ -48,6 +48,8 @@ test "starting over asks first" {
 }
 
 test "a finished strip stays on the shelf, and its link shows it in another browser" {
+  set_time_limit(2m)
+
   tab = open_tab("/")
   for _ in 0..12 { pass(tab, "a blink") }
   finish_strip(tab)

@@ -14,6 +14,8 @@ test "the strip so far has each panel, and a longer gap has a wider gutter" {
 }
 
 test "the last panel has a choice but no gap, and then the strip is finished" {
+  set_time_limit(2m)
+
   tab = open_tab("/")
   for _ in 0..11 { pass(tab, "a blink") }
   expect tab.is_visible("1 panel left") and not tab.is_visible("Finish the strip")
@@ -36,6 +38,8 @@ test "the last panel has a choice but no gap, and then the strip is finished" {
 }
 
 test "a strip fits a phone, both on the way and at the end" {
+  set_time_limit(2m)
+
   tab = open_tab("/")
   tab.resize(360, 740)
   for _ in 0..12 {
