@@ -1,6 +1,6 @@
 // The world at one moment, and the only two ways to get another: waiting and choosing.
 import ./choices { Choice }
-import ./clock { Gap }
+
 import ./events { Event }
 import ./plot { Past }
 import ./timetable { due, settle }
@@ -22,12 +22,21 @@ pub fn World.after(self, time: Int) -> World {
   require time >= 0
   claim result.now == @now + time
   claim result.past.chosen == @past.chosen
+
+  // The past stays as it was, and whatever is new happened during this time.
   claim result.past.happened.starts_with(@past.happened)
+  claim every i in @past.happened.size..result.past.happened.size {
+    @now < result.past.happened[i].at
+  }
 
   World { now: @now + time, past: settle(@past, due(Event.all, @now, @now + time)) }
 }
 
-pub proof fn a_long_gap_is_two_short_ones(world: World, first: Gap, second: Gap) {
+// This holds for any two lengths of time, so by repeating it a gap can be cut into any number.
+pub proof fn a_long_gap_is_two_short_ones(world: World, first: Int, second: Int) {
+  require first >= 0 and second >= 0
+
+  // These two only say that the numbers and the list fit in the machine.
   require world.now + first + second <= Int.max_value()
   require world.past.happened.size + Event.all.size <= Size.max_items()
   claim world.after(first).after(second) == world.after(first + second)
@@ -39,6 +48,11 @@ pub proof fn a_long_gap_is_two_short_ones(world: World, first: Gap, second: Gap)
 }
 
 pub fn World.offers(self, choice: Choice) -> Bool {
+  // A chance that's been jumped past never comes again, and nothing but humming is done twice.
+  claim if result {
+    @now < choice.closes and (choice == :hum or not @past.chose(choice))
+  }
+
   choice.opens <= @now < choice.closes and @past.allows(choice)
 }
 
