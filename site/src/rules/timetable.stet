@@ -18,11 +18,7 @@ pub fn settle(past: Past, events: [Event]) -> Past {
   claim every i in past.happened.size..result.happened.size { events.has(result.happened[i]) }
 
   var settled = copy past
-  for done, event in events {
-    invariant settled.happened.size <= past.happened.size + done
-
-    settled = settle_one(settled, event)
-  }
+  for event in events { settled = settle_one(settled, event) }
 
   settled
 }
@@ -40,6 +36,7 @@ pub spec fn are_in_order(events: [Event]) -> Bool {
 
 pub proof fn events_are_in_order() { claim are_in_order(Event.all) }
 
+// Cutting a stretch of time in two only cuts its list of events in two.
 pub proof fn due_joins(events: [Event], start: Int, middle: Int, end: Int) {
   require are_in_order(events) and start <= middle <= end
   claim due(events, start, middle) + due(events, middle, end) == due(events, start, end)
@@ -47,9 +44,9 @@ pub proof fn due_joins(events: [Event], start: Int, middle: Int, end: Int) {
   if events.is_empty() { return }
   last = events.size - 1
   due_joins(events[..last], start, middle, end)
-  if events[last].at <= middle { prove due(events[..last], middle, end).is_empty() }
 }
 
+// Stopping partway through a list of events changes nothing.
 pub proof fn settle_joins(past: Past, early: [Event], late: [Event]) {
   require past.happened.size + early.size + late.size <= Size.max_items()
   claim settle(settle(past, early), late) == settle(past, early + late)
@@ -57,9 +54,7 @@ pub proof fn settle_joins(past: Past, early: [Event], late: [Event]) {
   if late.is_empty() { return }
   last = late.size - 1
   settle_joins(past, early, late[..last])
-  prove (early + late)[..early.size + last] == early + late[..last]
   settle_ends(past, early + late)
-  settle_ends(settle(past, early), late)
 }
 
 proof fn settle_ends(past: Past, events: [Event]) {

@@ -42,6 +42,8 @@ pub proof fn a_long_gap_is_two_short_ones(world: World, first: Int, second: Int)
   claim world.after(first).after(second) == world.after(first + second)
 
   (start, middle, end) = (world.now, world.now + first, world.now + first + second)
+
+  // It depends on the events being listed in order of time, so the build fails if one is misplaced.
   timetable.events_are_in_order()
   timetable.due_joins(Event.all, start, middle, end)
   timetable.settle_joins(world.past, due(Event.all, start, middle), due(Event.all, middle, end))
