@@ -10,22 +10,21 @@ type Limb = (Int, Int, Int, Int)
 // `hip` is the hip's height, and `lean` is how far the body tips forward, in degrees.
 pub table Pose | hip: F64 | lean: F64 | far_arm: Limb | near_arm: Limb | far_leg: Limb
     | near_leg: Limb {
-  stand    | 48 | 0   | (10, 16, 13, 32)    | (-6, 17, -4, 33)    | (6, 22, 7, 44)   | (-5, 22, -7, 44)
-  walk     | 46 | 4   | (12, 14, 22, 26)    | (-10, 15, -14, 30)  | (13, 20, 17, 42) | (-5, 22, -19, 41)
-  run      | 46 | 16  | (18, 6, 36, -4)     | (-18, 8, -12, 24)   | (22, 10, 22, 34) | (-10, 22, -34, 22)
-  wave     | 48 | -3  | (20, -6, 30, -26)   | (-6, 17, -4, 33)    | (6, 22, 7, 44)   | (-5, 22, -7, 44)
-  cheer    | 48 | -4  | (20, -8, 30, -30)   | (-20, -8, -30, -30) | (8, 22, 12, 44)  | (-7, 22, -12, 44)
-  offer    | 48 | 0   | (18, 12, 36, 6)     | (8, 18, 26, 16)     | (6, 22, 7, 44)   | (-5, 22, -7, 44)
-  dance    | 47 | -5  | (18, 0, 32, -14)    | (12, 16, 30, 18)    | (8, 22, 8, 43)   | (-9, 21, -28, 32)
-  slump    | 48 | 12  | (10, 16, 16, 32)    | (2, 17, 7, 34)      | (6, 22, 5, 44)   | (-3, 22, -7, 44)
-  sit      | 30 | -2  | (12, 16, 27, 22)    | (2, 18, 18, 26)     | (28, -1, 30, 26) | (22, 2, 22, 26)
-  kneel    | 26 | 20  | (18, 12, 36, 14)    | (10, 18, 28, 26)    | (22, -2, 22, 22) | (4, 21, -20, 21)
-  sprawl   | 8  | -16 | (16, 6, 30, -8)     | (-14, 16, -24, 32)  | (24, -14, 46, 2) | (24, 3, 52, 3)
-  telemark | 36 | 10  | (22, -2, 42, -8)    | (-20, 0, -40, -6)   | (22, 8, 22, 32)  | (-2, 24, -24, 30)
-  spring   | 44 | 22  | (20, 4, 40, -4)     | (16, 12, 36, 10)    | (11, 19, 4, 40)  | (7, 20, -2, 40)
-  soar     | 48 | 16  | (-8, 15, -20, 27)   | (-9, 16, -18, 32)   | (3, 22, 3, 44)   | (-1, 22, -2, 44)
-  grab     | 44 | 40  | (-16, -2, -34, -12) | (12, 18, 28, 38)    | (11, 19, 4, 40)  | (7, 20, -2, 40)
-  flail    | 48 | -6  | (22, 4, 34, -18)    | (-20, -8, -38, 2)   | (22, 8, 34, 30)  | (-4, 22, -2, 44)
+  stand    | 48 | 0   | (10, 16, 13, 32)  | (-6, 17, -4, 33)    | (6, 22, 7, 44)   | (-5, 22, -7, 44)
+  walk     | 46 | 4   | (12, 14, 22, 26)  | (-10, 15, -14, 30)  | (13, 20, 17, 42) | (-5, 22, -19, 41)
+  run      | 46 | 16  | (18, 6, 36, -4)   | (-18, 8, -12, 24)   | (22, 10, 22, 34) | (-10, 22, -34, 22)
+  wave     | 48 | -3  | (20, -6, 30, -26) | (-6, 17, -4, 33)    | (6, 22, 7, 44)   | (-5, 22, -7, 44)
+  cheer    | 48 | -4  | (20, -8, 30, -30) | (-20, -8, -30, -30) | (8, 22, 12, 44)  | (-7, 22, -12, 44)
+  offer    | 48 | 0   | (18, 12, 36, 6)   | (8, 18, 26, 16)     | (6, 22, 7, 44)   | (-5, 22, -7, 44)
+  dance    | 47 | -5  | (18, 0, 32, -14)  | (12, 16, 30, 18)    | (8, 22, 8, 43)   | (-9, 21, -28, 32)
+  slump    | 48 | 12  | (10, 16, 16, 32)  | (2, 17, 7, 34)      | (6, 22, 5, 44)   | (-3, 22, -7, 44)
+  sit      | 30 | -2  | (12, 16, 27, 22)  | (2, 18, 18, 26)     | (28, -1, 30, 26) | (22, 2, 22, 26)
+  kneel    | 26 | 20  | (18, 12, 36, 14)  | (10, 18, 28, 26)    | (22, -2, 22, 22) | (4, 21, -20, 21)
+  sprawl   | 8  | -16 | (16, 6, 30, -8)   | (-14, 16, -24, 32)  | (24, -14, 46, 2) | (24, 3, 52, 3)
+  telemark | 36 | 10  | (22, -2, 42, -8)  | (-20, 0, -40, -6)   | (22, 8, 22, 32)  | (-2, 24, -24, 30)
+  spring   | 44 | 22  | (20, 4, 40, -4)   | (16, 12, 36, 10)    | (11, 19, 4, 40)  | (7, 20, -2, 40)
+  soar     | 48 | 16  | (-8, 15, -20, 27) | (-9, 16, -18, 32)   | (3, 22, 3, 44)   | (-1, 22, -2, 44)
+  flail    | 48 | -6  | (22, 4, 34, -18)  | (-20, -8, -38, 2)   | (22, 8, 34, 30)  | (-4, 22, -2, 44)
 }
 
 // Draws someone with their feet at a point. The size suits a scene with a few people in it.

@@ -7,6 +7,7 @@ import ./colors { frost }
 import ./pen { Pen }
 import ./scenes/afterward
 import ./scenes/closeups
+import ./scenes/courtship
 import ./scenes/flight
 import ./scenes/landing
 import ./scenes/papers
@@ -18,6 +19,7 @@ import ./valley { valley }
 pub fn draw_change(pen: Pen, change: Change, world: World) {
   match change {
     :event(event) => draw_event(pen, event, world)
+    // A run of blinks in the air cuts between a far view and a near one.
     :drift(:flight) => if world.now % 200 == 0 {
       flight.from_afar(pen, world)
     } else {
@@ -85,17 +87,17 @@ fn draw_event(pen: Pen, event: Event, world: World) {
     // The courtship, and the family.
     :dance | :dentist_dances => rooms.dance(pen, world)
     :bedside_dance | :heart_mended => rooms.ward(pen, world)
-    :northern_lights => village.under_the_lights(pen, world)
-    :farewell | :train_leaves | :never_asks => village.departure(pen, world)
+    :northern_lights => courtship.under_the_lights(pen, world)
+    :farewell | :train_leaves | :never_asks => courtship.departure(pen, world)
     :letter_answered => papers.her_letter(pen)
     :letter_unsent => papers.his_letter(pen)
-    :liv_returns => village.arrival(pen, world, 1)
-    :liv_comes_home => village.arrival(pen, world, 11)
+    :liv_returns => courtship.arrival(pen, world, 1)
+    :liv_comes_home => courtship.arrival(pen, world, 11)
     :liv_stays_south => papers.postcard(pen)
-    :engaged => village.proposal(pen, world, arvid(world), liv(world))
-    :liv_proposes => village.proposal(pen, world, liv(world), arvid(world))
-    :wedding => village.wedding(pen, world, arvid(world))
-    :marries_the_dentist => village.wedding(pen, world, dentist())
+    :engaged => courtship.proposal(pen, world, arvid(world), liv(world))
+    :liv_proposes => courtship.proposal(pen, world, liv(world), arvid(world))
+    :wedding => courtship.wedding(pen, world, arvid(world))
+    :marries_the_dentist => courtship.wedding(pen, world, dentist())
     :tove_is_born => rooms.new_baby(pen, world, liv(world))
     :birth_notice => papers.birth_notice(pen)
     :grandchild => rooms.new_baby(pen, world, tove(world))
@@ -103,8 +105,8 @@ fn draw_event(pen: Pen, event: Event, world: World) {
     :quiet_table => rooms.kitchen(pen, world, :calm)
     :liv_leaves => rooms.kitchen(pen, world, :sad)
     :tove_quits => village.skis_for_sale(pen, world)
-    :late_love => village.doorstep(pen, world)
-    :nod_in_the_street => village.street(pen, world)
+    :late_love => courtship.doorstep(pen, world)
+    :nod_in_the_street => courtship.street(pen, world)
 
     // The rest of his life.
     :buckle_found => afterward.digging(pen, world, arvid(world))

@@ -29,7 +29,7 @@ pub fn high_above(pen: Pen, world: World) {
 pub fn jumper(pen: Pen, person: Person, pose: Pose, mood: Mood, has_both_skis: Bool = true) {
   tilt = match pose {
     :soar => 50.0
-    :spring | :grab => 20.0
+    :spring => 20.0
     else => 0.0
   }
 
