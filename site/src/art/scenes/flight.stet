@@ -1,4 +1,6 @@
 // Scenes of someone in the air.
+import ../../rules/clock { second }
+import ../../rules/events { Event }
 import ../../rules/measures { meters_flown }
 import ../../rules/world { World }
 import ../cast { Person, arvid }
@@ -50,8 +52,9 @@ pub fn in_the_air(pen: Pen, world: World) {
   high_above(pen, world)
   past = world.past
   if past.saw(:strap_gives) {
-    pen.at(392, 128, scale: 1.1, turn: 52, () => ski(pen))
-    pen.at(330, 232, scale: 0.8, turn: 30, () => buckle(pen))
+    since = F64(world.now - Event.strap_gives.at) / second
+    pen.at(372.0 + 40.0 * since, 150, scale: 1.1, turn: 52.0 + 260.0 * since, () => ski(pen))
+    pen.at(330, 232.0 + 60.0 * since, scale: 0.8, turn: 30, () => buckle(pen))
     pen.at(
       190,
       268,
@@ -115,8 +118,15 @@ pub fn from_afar(pen: Pen, world: World) {
   share = F64(meters_flown(world)) / 80.0
   (x, y) = (132.0 + 210.0 * share, 168.0 - 70.0 * share + 190.0 * share * share)
   pen.dotted("M132 168 Q{132.0 + 105.0 * share} {168.0 - 35.0 * share} {x} {y}", 3.5, 8, red)
-  pose: Pose = if world.past.saw(:strap_gives) { :flail } else { :soar }
-  pen.at(x, y, scale: 0.42, turn: 30.0 * share, () => jumper(pen, arvid(world), pose, :glad))
+  is_strapped = not world.past.saw(:strap_gives)
+  pose: Pose = if is_strapped { :soar } else { :flail }
+  pen.at(
+    x,
+    y,
+    scale: 0.42,
+    turn: 30.0 * share,
+    () => jumper(pen, arvid(world), pose, :glad, has_both_skis: is_strapped),
+  )
 }
 
 pub fn echo(pen: Pen, world: World) {
