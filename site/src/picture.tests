@@ -13,6 +13,8 @@ with test_tabs
 const ink = TestColor { r: 34, g: 38, b: 59, a: 255 }
 const white = TestColor { r: 255, g: 250, b: 240, a: 255 }
 const gold = TestColor { r: 242, g: 185, b: 63, a: 255 }
+const grass = TestColor { r: 169, g: 193, b: 108, a: 255 }
+const blue = TestColor { r: 60, g: 98, b: 145, a: 255 }
 const pine = TestColor { r: 47, g: 107, b: 90, a: 255 }
 
 // The color at a point of the stage, in the picture's own units.
@@ -56,6 +58,27 @@ test "behind a snapshot is the valley as it is on arrival" {
   show(tab, "100-reach_for_strap.{20 * year}.{20 * year}")
   expect on_stage(tab).starts_with("A snapshot from 7 years ago. The spruce is so straight")
   expect color(tab, 369, 292) != pine
+}
+
+test "a snapshot keeps the season that it was taken in" {
+  tab = open_tab("/")
+  pass(tab, "10 years")  // It's February, and the wedding was at midsummer.
+  expect color(tab, 80, 262) == grass and color(tab, 340, 345) == white
+}
+
+test "Arvid speaks while he lives, and someone else does after that" {
+  tab = open_tab("/")
+  show(tab, "{20 * year}.{20 * year}-hum")
+  expect color(tab, 37, 298) == blue  // His hat.
+  show(tab, "{20 * year}.{20 * year}.{20 * year}-hum")
+  expect color(tab, 37, 298) != blue
+}
+
+test "each canvas of a finished strip has its own panel" {
+  tab = open_tab("/?strip={"100.".repeat(12)}end")
+  wait(50ms)
+  expect tab.color_at(css(".finished li:nth-child(4) canvas"), 30, 60) == gold
+  expect tab.color_at(css(".finished li:nth-child(3) canvas"), 30, 60) != gold
 }
 
 // The fewest choices that could be found to bring an event about.
