@@ -52,6 +52,7 @@ pub action jump() {
 pub fn finish() {
   if jump.running { return }
   make_move((edit story) => story.finish())
+  if not @story.is_finished { return }
   text = script.write(@story)
   @saved_shelf.change(it => if not it.scripts.has(text) { it.scripts.push(text) })
 }
