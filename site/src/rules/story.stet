@@ -18,6 +18,13 @@ pub type Panel {
 
 // The world as the reader leaves it.
 pub fn Panel.departure(self) -> World {
+  claim result.now == @world.now and result.past.happened == @world.past.happened
+  claim if @choice is some(choice) {
+    result.past.chosen == @world.past.chosen + [choice]
+  } else {
+    result == @world
+  }
+
   if @choice is some(choice) { @world.choosing(choice) } else { @world }
 }
 

@@ -58,7 +58,11 @@ pub fn World.offers(self, choice: Choice) -> Bool {
   choice.opens <= @now < choice.closes and @past.allows(choice)
 }
 
-pub fn World.choices(self) -> List<Choice> { Choice.all.filter(choice => @offers(choice)) }
+pub fn World.choices(self) -> List<Choice> {
+  claim every choice: Choice { result.has(choice) == @offers(choice) }
+
+  Choice.all.filter(choice => @offers(choice))
+}
 
 // A choice takes no time, and changes nothing that has already happened.
 pub fn World.choosing(self, choice: Choice) -> World {
