@@ -1,3 +1,4 @@
+import ./choices { Choice }
 import ./clock { blink, day, hour, minute, second, year }
 import ./lives { lived }
 
@@ -21,4 +22,20 @@ test "a quiet gap shows the greatest of the steady changes" {
   expect shown(middle_aged, minute) == :drift(:pulse)
   expect shown(middle_aged, blink) == :drift(:tiny_growth)
   expect shown(lived([], 160 * year), minute) == :drift(:orbit)
+}
+
+test "the great days of a life each get their panel" {
+  choices: List<Choice> = [:steer_wide, :find_liv, :post_letter, :propose, :see_doctor]
+  stretches = [
+    (0, 5, Event.wedding),
+    (5, 25, :tove_is_born),
+    (25, 45, :spruce_felled),
+    (45, 55, :golden_wedding),
+    (55, 75, :dies_old),
+  ]
+  for (from, to, event) in stretches {
+    expect headline(lived(choices, from * year), lived(choices, to * year)) == :event(event)
+  }
+
+  expect shown(World().after(45 * year), 20 * year) == :event(:heart_stops)
 }
