@@ -23,7 +23,7 @@ pub fn settle(past: Past, events: [Event]) -> Past {
   settled
 }
 
-fn settle_one(take past: Past, event: Event) -> Past {
+pub fn settle_one(take past: Past, event: Event) -> Past {
   if past.leads_to(event) { past.happened.push(event) }
   past
 }
@@ -57,7 +57,7 @@ pub proof fn settle_joins(past: Past, early: [Event], late: [Event]) {
   settle_ends(past, early + late)
 }
 
-proof fn settle_ends(past: Past, events: [Event]) {
+pub proof fn settle_ends(past: Past, events: [Event]) {
   require 0 < events.size and past.happened.size + events.size <= Size.max_items()
   claim settle(past, events)
     == settle_one(settle(past, events[..events.size - 1]), events[events.size - 1])

@@ -2,6 +2,7 @@
 import ./choices { Choice }
 
 import ./events { Event }
+import ./history { are_in_turn, is_resolved }
 import ./plot { Past }
 import ./timetable { due, settle }
 
@@ -9,6 +10,8 @@ pub type World { pub readonly now: Int, pub readonly past: Past }
   claim @now >= 0
   // Nothing happens before its time.
   claim every event in @past.happened { event.at <= @now }
+  // Nothing happens twice, or out of turn.
+  claim are_in_turn(@past.happened)
 
 // The first panel's world, in which the jumper is just leaving the ramp.
 pub fn World.new() -> World {
@@ -29,7 +32,12 @@ pub fn World.after(self, time: Int) -> World {
     @now < result.past.happened[i].at
   }
 
-  World { now: @now + time, past: settle(@past, due(Event.all, @now, @now + time)) }
+  // Whatever is jumped past resolves: an event that falls due happens just if it has its cause.
+  claim is_resolved(@past, result.past, @now, result.now)
+
+  end = @now + time
+  proof history.waiting_resolves(@past, @now, end)
+  World { now: end, past: settle(@past, due(Event.all, @now, end)) }
 }
 
 // This holds for any two lengths of time, so by repeating it a gap can be cut into any number.
