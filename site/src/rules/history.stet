@@ -1,5 +1,6 @@
 // What makes a past one that could really have come about, and the proof that waiting keeps it so.
 // None of this is built into the page.
+import ./choices { Choice }
 import ./events { Event }
 import ./plot { Past }
 import ./timetable { due, settle }
@@ -24,6 +25,67 @@ pub spec fn are_in_turn(events: [Event]) -> Bool {
 pub spec fn is_resolved(before: Past, after: Past, start: Int, end: Int) -> Bool {
   every event: Event {
     after.saw(event) == (before.saw(event) or (start < event.at <= end and had_cause(after, event)))
+  }
+}
+
+// The strap can still be saved after its second slip, and a waltz can be hummed at any time. So a
+// choice that bears on one of these is still on offer after it.
+pub spec fn is_exception(event: Event) -> Bool {
+  event is :strap_caught | :strap_frays | :waltz_returns
+}
+
+// Whether all that was due by now has gone just as the choices say, however late they were made.
+pub spec fn fits_choices(past: Past, now: Int) -> Bool {
+  opaque
+
+  every event: Event {
+    is_exception(event) or past.saw(event) == (event.at <= now and had_cause(past, event))
+  }
+}
+
+pub proof fn a_choice_closes_before_what_it_decides(
+  past: Past,
+  chosen: Past,
+  choice: Choice,
+  event: Event,
+) {
+  require chosen.happened == past.happened and chosen.chosen == past.chosen + [choice]
+  require event.at < choice.closes and not is_exception(event)
+  claim chosen.leads_to(event) == past.leads_to(event)
+}
+
+pub proof fn choosing_keeps_the_fit(past: Past, chosen: Past, choice: Choice, now: Int) {
+  require chosen.happened == past.happened and chosen.chosen == past.chosen + [choice]
+  require fits_choices(past, now) and now < choice.closes
+  claim fits_choices(chosen, now)
+
+  prove every event: Event {
+    if event.at <= now and not is_exception(event) {
+      had_cause(chosen, event) == had_cause(past, event)
+    }
+  } by {
+    a_choice_closes_before_what_it_decides(
+      leading_up_to(past, event),
+      leading_up_to(chosen, event),
+      choice,
+      event,
+    )
+  }
+}
+
+pub proof fn waiting_keeps_the_fit(before: Past, after: Past, start: Int, end: Int) {
+  require start <= end and fits_choices(before, start) and is_resolved(before, after, start, end)
+  require after.chosen == before.chosen and after.happened.starts_with(before.happened)
+  require every i in before.happened.size..after.happened.size { start < after.happened[i].at }
+  claim fits_choices(after, end)
+
+  spec added = after.happened[before.happened.size..]
+  prove every event: Event {
+    if event.at <= start { leading_up_to(after, event) == leading_up_to(before, event) }
+  } by {
+    prove every other in added { Int(other) >= Int(event) } by { turns_follow_time(other, event) }
+    filter_none(added, other => Int(other) < Int(event))
+    filter_join(before.happened, added, other => Int(other) < Int(event))
   }
 }
 

@@ -2,7 +2,7 @@
 import ./choices { Choice }
 
 import ./events { Event }
-import ./history { are_in_turn, is_resolved }
+import ./history { are_in_turn, fits_choices, is_resolved }
 import ./plot { Past }
 import ./timetable { due, settle }
 
@@ -12,6 +12,8 @@ pub type World { pub readonly now: Int, pub readonly past: Past }
   claim every event in @past.happened { event.at <= @now }
   // Nothing happens twice, or out of turn.
   claim are_in_turn(@past.happened)
+  // No choice comes too late to count, and nothing that it decides is left undone.
+  claim fits_choices(@past, @now)
 
 // The first panel's world, in which the jumper is just leaving the ramp.
 pub fn World.new() -> World {
@@ -37,7 +39,9 @@ pub fn World.after(self, time: Int) -> World {
 
   end = @now + time
   proof history.waiting_resolves(@past, @now, end)
-  World { now: end, past: settle(@past, due(Event.all, @now, end)) }
+  past = settle(@past, due(Event.all, @now, end))
+  proof history.waiting_keeps_the_fit(@past, past, @now, end)
+  World { now: end, past }
 }
 
 // This holds for any two lengths of time, so by repeating it a gap can be cut into any number.
@@ -78,5 +82,7 @@ pub fn World.choosing(self, choice: Choice) -> World {
   claim result.now == @now and result.past.happened == @past.happened
   claim result.past.chosen == @past.chosen + [choice]
 
-  World { now: @now, past: Past { ..@past, chosen: @past.chosen + [choice] } }
+  past = Past { ..@past, chosen: @past.chosen + [choice] }
+  proof history.choosing_keeps_the_fit(@past, past, choice, @now)
+  World { now: @now, past }
 }
