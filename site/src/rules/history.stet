@@ -43,6 +43,29 @@ pub spec fn fits_choices(past: Past, now: Int) -> Bool {
   }
 }
 
+// Whether each choice that was made had what it needs. Only the last climb can lose that later.
+pub spec fn were_allowed(past: Past, now: Int) -> Bool {
+  opaque
+
+  every choice: Choice {
+    if past.chose(choice) {
+      choice.opens <= now and (choice == :climb_again or past.sets_the_scene(choice))
+    }
+  }
+}
+
+pub proof fn waiting_keeps_them_allowed(before: Past, after: Past, start: Int, end: Int) {
+  require start <= end and were_allowed(before, start) and is_resolved(before, after, start, end)
+  require after.chosen == before.chosen
+  claim were_allowed(after, end)
+}
+
+pub proof fn choosing_keeps_them_allowed(past: Past, chosen: Past, choice: Choice, now: Int) {
+  require chosen.happened == past.happened and chosen.chosen == past.chosen + [choice]
+  require were_allowed(past, now) and choice.opens <= now and past.allows(choice)
+  claim were_allowed(chosen, now)
+}
+
 pub proof fn a_choice_closes_before_what_it_decides(
   past: Past,
   chosen: Past,

@@ -140,7 +140,11 @@ pub fn Past.leads_to(self, event: Event) -> Bool {
 
 // Whether a choice makes sense, supposing that it's the right time for it.
 pub fn Past.allows(self, choice: Choice) -> Bool {
-  if choice != :hum and @chose(choice) { return false }
+  (choice == :hum or not @chose(choice)) and @sets_the_scene(choice)
+}
+
+// Whether what a choice needs has come about.
+pub fn Past.sets_the_scene(self, choice: Choice) -> Bool {
   match choice {
     :reach_for_strap | :grin | :find_liv | :taste_snow | :lean | :memorize_view | :shout => true
     :ask_to_dance | :talk_to_reporter | :see_her_off | :post_letter | :coach_tove => true

@@ -2,7 +2,7 @@
 import ./choices { Choice }
 
 import ./events { Event }
-import ./history { are_in_turn, fits_choices, is_resolved }
+import ./history { are_in_turn, fits_choices, is_resolved, were_allowed }
 import ./plot { Past }
 import ./timetable { due, settle }
 
@@ -14,6 +14,7 @@ pub type World { pub readonly now: Int, pub readonly past: Past }
   claim are_in_turn(@past.happened)
   // No choice comes too late to count, and nothing that it decides is left undone.
   claim fits_choices(@past, @now)
+  claim were_allowed(@past, @now)
 
 // The first panel's world, in which the jumper is just leaving the ramp.
 pub fn World.new() -> World {
@@ -41,6 +42,7 @@ pub fn World.after(self, time: Int) -> World {
   proof history.waiting_resolves(@past, @now, end)
   past = settle(@past, due(Event.all, @now, end))
   proof history.waiting_keeps_the_fit(@past, past, @now, end)
+  proof history.waiting_keeps_them_allowed(@past, past, @now, end)
   World { now: end, past }
 }
 
@@ -84,5 +86,6 @@ pub fn World.choosing(self, choice: Choice) -> World {
 
   past = Past { ..@past, chosen: @past.chosen + [choice] }
   proof history.choosing_keeps_the_fit(@past, past, choice, @now)
+  proof history.choosing_keeps_them_allowed(@past, past, choice, @now)
   World { now: @now, past }
 }

@@ -1,0 +1,89 @@
+// What a reader can count on in any world. The claims are written without the times in choices.stet
+// and the causes in plot.stet, so that a slip in those fails the proof.
+import ./choices { Choice }
+import ./events { Event }
+import ./history { is_exception, leading_up_to }
+import ./world { World }
+
+// Whether no two of the ways have happened, and one has unless another is still to come.
+spec fn ends_one_way(world: World, ways: [Event]) -> Bool {
+  spec count = ways.count(way => world.past.saw(way))
+  count <= 1 and (count == 1 or any way in ways { world.now < way.at })
+}
+
+pub proof fn the_strap_resolves(world: World) {
+  claim ends_one_way(world, [:strap_holds, :strap_gives])
+
+  recall(world, :strap_holds)
+  recall(world, :strap_gives)
+}
+
+pub proof fn the_flight_resolves(world: World) {
+  claim ends_one_way(world, [:lands, :sets_the_record, :tumbles, :crashes])
+
+  recall(world, :strap_holds)
+  recall(world, :strap_gives)
+  recall(world, :lands)
+  recall(world, :sets_the_record)
+  recall(world, :tumbles)
+  recall(world, :crashes)
+}
+
+pub proof fn the_courtship_resolves(world: World) {
+  claim ends_one_way(world, [:marries_the_dentist, :marriage_deepens, :quiet_table, :liv_leaves])
+  claim ends_one_way(world, [:wedding, :marries_the_dentist])
+
+  recall(world, :marriage_deepens)
+  recall(world, :quiet_table)
+  recall(world, :liv_leaves)
+  recall(world, :wedding)
+  recall(world, :marries_the_dentist)
+}
+
+pub proof fn the_spruce_resolves(world: World) {
+  claim ends_one_way(world, [:spruce_felled, :spruce_spared, :spruce_too_crooked])
+
+  recall(world, :spruce_felled)
+  recall(world, :spruce_spared)
+  recall(world, :spruce_too_crooked)
+}
+
+pub proof fn the_life_resolves(world: World) {
+  claim ends_one_way(world, [:heart_stops, :dies_old])
+
+  recall(world, :heart_stops)
+  recall(world, :dies_old)
+}
+
+// Brings the cause of one event into a proof.
+proof fn recall(world: World, event: Event) {
+  require not is_exception(event)
+
+  spec earlier = leading_up_to(world.past, event)
+  claim world.past.saw(event) == (event.at <= world.now and earlier.leads_to(event))
+  claim earlier.chosen == world.past.chosen
+  claim every other: Event {
+    earlier.saw(other) == (world.past.saw(other) and Int(other) < Int(event))
+  }
+}
+
+fn is_made_in_the_air(choice: Choice) -> Bool {
+  choice is :reach_for_strap | :grin | :find_liv | :taste_snow | :lean | :memorize_view | :shout
+    | :steer_wide
+}
+
+fn is_made_after_his_death(choice: Choice) -> Bool {
+  choice is :leave_coffee | :tell_story | :scatter_cones | :dig | :save_plank | :pack_snow
+}
+
+pub proof fn a_choice_suits_its_moment(world: World, choice: Choice) {
+  require world.offers(choice)
+  claim if choice != :hum { world.past.is_airborne() == is_made_in_the_air(choice) }
+  claim if choice != :hum { world.past.is_alive() != is_made_after_his_death(choice) }
+  claim if choice == :grin { not world.past.saw(:flashbulb) }
+
+  the_flight_resolves(world)
+  the_life_resolves(world)
+  recall(world, :heart_stops)
+  recall(world, :dies_old)
+}
