@@ -1,5 +1,7 @@
 import test_tabs { css, open_tab }
 import ./reader { age, on_stage, pass }
+import ./rules/events { Event }
+import ./words/captions { event_caption }
 
 with test_tabs
 
@@ -63,6 +65,31 @@ test "the rest of a gap's events are listed, with the three greatest on top" {
   expect tab.texts(css("details li")) == ["His heart beats. It has about two billion to go."]
   pass(tab, "a blink")
   expect tab.is_visible("Nothing else worth a panel.") and tab.count(css(".meanwhile li")) == 0
+}
+
+fn told(events: [Event]) -> List<Text> { events.map(event => Text(event_caption(event))) }
+
+test "all of a long gap is listed in order of time, and none of it again after the next" {
+  tab = open_tab("/")
+  pass(tab, "20 years")
+  expect on_stage(tab).contains("Liv marries the dentist.")
+  expect tab.texts(css(".meanwhile > ul li")) == told([:crashes, :liv_stays_south, :tove_tries])
+  tab.click("and 34 smaller things")
+  expect tab.texts(css("details li")) == told([
+    :strap_slips, :liv_looks_up, :heart_beats, :crow_leaves, :flashbulb, :strap_frays,
+    :snowflake_lands, :cup_overflows, :hush, :apex, :sees_the_road, :liv_looks_down, :gust_passes,
+    :strap_gives, :spruce_snaps, :liv_runs, :sits_up, :crow_takes_buckle, :stretcher,
+    :dentist_dances, :lies_awake, :back_page, :train_leaves, :thaw, :spruce_forks, :letter_unsent,
+    :limps, :sawmill, :spruce_outgrows_him, :birth_notice, :buckle_in_the_nest, :floodlights,
+    :first_cones, :gray_hair,
+  ])
+
+  pass(tab, "20 years")
+  expect on_stage(tab).contains("Liv moves back to the valley")
+  expect tab.texts(css(".meanwhile > ul li"))
+    == told([:hill_closes, :spruce_too_crooked, :grandchild])
+  tab.click("and 1 smaller thing")
+  expect tab.texts(css("details li")) == told([:tove_quits])
 }
 
 test "nothing that a reader does at random breaks the page" {

@@ -1,6 +1,6 @@
 import ./choices { Choice }
-import ./clock { blink, day, hour, minute, second, year }
-import ./lives { lived }
+import ./clock { blink, day, gaps, hour, minute, second, year }
+import ./lives { lived, some_choices }
 
 fn shown(from: World, gap: Int) -> Change { headline(from, from.after(gap)) }
 
@@ -38,4 +38,19 @@ test "the great days of a life each get their panel" {
   }
 
   expect shown(World().after(45 * year), 20 * year) == :event(:heart_stops)
+}
+
+// No story has such a tie for its panel today, since something weightier always comes between.
+expect weightiest([:cup_overflows, :hush, :liv_looks_down]) == :cup_overflows
+
+test "three of the rest are on top, or all of them if there are fewer" (
+  seed: u8,
+  start: u8,
+  gap: u8,
+) {
+  before = lived(some_choices(seed), gaps[Int(start) % gaps.size])
+  after = before.after(gaps[Int(gap) % gaps.size])
+  rest = max(after.past.happened.size - before.past.happened.size - 1, 0)
+  listed = unseen(before, after)
+  expect listed.greatest.size == min(rest, 3) and listed.others.size == max(rest - 3, 0)
 }

@@ -151,6 +151,11 @@ pub proof fn few_are_in_turn(events: [Event]) {
   prove every i in 0..events.size { i <= Int(events[i]) }
 }
 
+pub proof fn filter_keeps_turns(events: [Event], keep: fn(Event) -> Bool) {
+  require are_in_turn(events)
+  claim are_in_turn(events.filter(keep))
+}
+
 proof fn all_are_listed() {
   claim are_in_turn(Event.all) and every event: Event { Event.all.has(event) }
 }
