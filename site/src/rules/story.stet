@@ -42,17 +42,29 @@ spec fn follows(earlier: Panel, later: Panel) -> Bool {
     and is_most_consequential(later.shown, earlier.world, later.world)
 }
 
+// Whether a panel is just what its gap makes of the one before.
+pub spec fn is_made_from(earlier: Panel, later: Panel) -> Bool {
+  blink <= later.gap <= 20 * year
+    and later.world == earlier.departure().after(later.gap)
+    and later.shown == headline(earlier.world, later.world)
+}
+
 pub type Story { pub readonly panels: List<Panel>, pub readonly is_finished: Bool = false }
   claim 1 <= @panels.size <= most_panels
   claim if @is_finished { @panels.size == most_panels }
   claim @panels[0].world.now == 0
   claim every i in 1..@panels.size { follows(@panels[i - 1], @panels[i]) }
   claim @panels[@panels.size - 1].world.now == @panels.sum(panel => panel.gap)
+  // The gaps and the choices settle all the rest, so they're all that has to be saved.
+  claim @panels[0] == first_panel()
+  claim every i in 1..@panels.size { is_made_from(@panels[i - 1], @panels[i]) }
+
+fn first_panel() -> Panel { Panel { gap: 0, world: World(), shown: :event(:takeoff) } }
 
 pub fn Story.new() -> Story {
   claim result.panels.size == 1
 
-  Story { panels: [Panel { gap: 0, world: World(), shown: :event(:takeoff) }] }
+  Story { panels: [first_panel()] }
 }
 
 pub fn Story.latest(self) -> read Panel { @panels[@panels.size - 1] }
@@ -99,6 +111,8 @@ pub fn Story.choose(edit self, choice: Choice?) -> Bool {
   claim if not result { identical(self, old self) }
   claim @panels.size == old @panels.size and @panels[..last] == (old @panels)[..last]
   claim @panels[last].world == (old @panels)[last].world
+  claim @panels[last].gap == (old @panels)[last].gap
+    and @panels[last].shown == (old @panels)[last].shown
   claim if result { @panels[last].choice == choice }
 
   if @is_finished { return false }
