@@ -1,4 +1,5 @@
 import ./clock { gaps }
+import ./events { Event }
 
 expect write(Story()) == "" and replay("") == Story()
 expect replay("100-grin.5000")?.age() == 5100
@@ -34,4 +35,55 @@ test "any story reads back as itself" (picks: List<(u8, u8)>, is_finished: Bool)
 
   if is_finished { _ = story.finish() }
   expect replay(write(story)) == story
+}
+
+// The scripts below are as readers have them in their links and on their shelves, and between them
+// they make every choice. A renamed choice would drop such a strip from its shelf without a word,
+// and a new cause or weight could change what it shows.
+fn panels_of(link: Str) -> List<Event> {
+  story = replay(link) else panic("a saved strip can't be read any more")
+  expect story.is_finished and write(story) == link
+  story.panels[1..].filter_map(panel => if panel.shown is :event(event) { event } else { none })
+}
+
+test "a saved strip of the record and the courtship still reads the same" {
+  link = "100-reach_for_strap.100-grin.100-find_liv.500-lean.10000-ask_to_dance."
+    + "21600000-long_way_home.86400000-see_her_off.604800000-post_letter.2592000000-sign."
+    + "31536000000-train_late.31536000000-propose.315360000000-listen.end"
+  expect panels_of(link) == [
+    :strap_slips, :liv_looks_up, :heart_beats, :strap_caught, :sets_the_record, :dance,
+    :northern_lights, :farewell, :team_writes, :joins_the_team, :liv_returns, :tove_is_born,
+  ]
+}
+
+test "a saved strip of the crash still reads the same" {
+  link = "500-taste_snow.1000-memorize_view.200-shout.3000-find_buckle.10000-splint_spruce."
+    + "60000-talk_to_reporter.86400000-bend_the_knee.157680000000-feed_stray."
+    + "315360000000-coach_tove.31536000000-check_straps.94608000000-mend_ramp."
+    + "63072000000-speak_for_spruce.end"
+  expect panels_of(link) == [
+    :liv_looks_up, :apex, :gust_passes, :crashes, :liv_runs, :sits_up, :stretcher,
+    :marries_the_dentist, :tove_tries, :first_cones, :gray_hair,
+  ]
+}
+
+test "a saved strip of a long life still reads the same" {
+  link = "3000-steer_wide.630720000000-hum.473040000000-plant_cone.157680000000-knock."
+    + "157680000000-see_doctor.473040000000-climb_again.630720000000-leave_coffee."
+    + "630720000000-tell_story.630720000000-scatter_cones.630720000000-dig."
+    + "630720000000-save_plank.630720000000.end"
+  expect panels_of(link) == [
+    :strap_gives, :marries_the_dentist, :spruce_felled, :liv_comes_home, :late_love, :heart_mended,
+    :dies_old, :snow_fails, :legend, :forest, :spruce_falls, :fiddle,
+  ]
+}
+
+test "a saved strip of 240 years still reads the same" {
+  link = "630720000000.630720000000.630720000000.630720000000.630720000000.630720000000."
+    + "630720000000.630720000000.630720000000.630720000000.630720000000-pack_snow.630720000000."
+    + "end"
+  expect panels_of(link) == [
+    :marries_the_dentist, :liv_comes_home, :heart_stops, :liv_dies, :snow_fails, :forgotten,
+    :meadow, :spruce_falls, :nurse_log, :lynx, :snow_returns, :child_flies,
+  ]
 }
