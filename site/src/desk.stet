@@ -26,10 +26,17 @@ pub live gap = gaps[@rung]
 
 pub fn set_rung(rung: Int) { @rung = rung.clamp(0, gaps.size - 1) }
 
+// A tab that was asleep may not have heard of another's moves. Then this saves nothing, and the tab
+// catches up, since its move was meant for a panel that's no longer the latest.
+fn save(story: Story) {
+  (seen, next) = (copy @saved_story.value, script.write(story))
+  @saved_story.change(saved => if saved == seen { saved = next })
+}
+
 // Makes a move, and saves the story if it allowed that.
 fn make_move(move: fn(edit Story) -> Bool) {
   var next = copy @story
-  if move(edit next) { @saved_story.set(script.write(next)) }
+  if move(edit next) { save(next) }
 }
 
 pub fn choose(choice: Choice?) { make_move((edit story) => story.choose(choice)) }
@@ -58,6 +65,6 @@ pub fn finish() {
 }
 
 pub fn start_again() {
-  @saved_story.set("")
+  save(Story())
   @rung = first_rung
 }

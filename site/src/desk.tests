@@ -21,6 +21,28 @@ test "two tabs add to the same story, and neither turns its time back" {
   expect age(one) == "1 year, 1 day, 0.1 seconds" and age(other) == age(one)
 }
 
+test "a tab that hasn't heard of another's panels doesn't rub them out" {
+  move = each("Let a blink pass", "Grin for the camera")
+  tab = open_tab("/")
+  pass(tab, "a blink")
+  tab.store(:local, "story", `"100-reach_for_strap.5000"`, is_heard: false)
+  tab.click(move)
+  wait(1s)
+  expect tab.stored(:local, "story") == `"100-reach_for_strap.5000"`
+  expect age(tab) == "5.1 seconds"
+  pass(tab, "a blink")
+  expect age(tab) == "5.2 seconds"
+}
+
+test "a tab that still shows a finished strip doesn't throw away the next one" {
+  tab = open_tab("/")
+  tab.store(:local, "story", "\"{blinks}\"")
+  wait(50ms)
+  tab.store(:local, "story", `"5000"`, is_heard: false)
+  tab.click("Start another")
+  expect age(tab) == "5 seconds"
+}
+
 test "the story goes on if it can't be saved" {
   tab = open_tab("/")
   tab.set_storage_full(true)
@@ -31,9 +53,11 @@ test "the story goes on if it can't be saved" {
 
 test "a saved story that's damaged gives way to a new one" {
   tab = open_tab("/")
-  tab.store(:local, "story", "\"100-propose\"")
+  tab.store(:local, "story", each("\"100-propose\"", "not JSON"))
   tab.reload()
   expect age(tab) == "0 seconds"
+  pass(tab, "a blink")
+  expect age(tab) == "0.1 seconds"
 }
 
 test "starting over asks first" {
