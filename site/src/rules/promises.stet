@@ -2,6 +2,8 @@
 // and the causes in plot.stet, so that a slip in those fails the proof.
 import ./choices { Choice }
 import ./events { Event }
+import ./clock { blink, year }
+import ./story { Story }
 import ./history { is_exception, leading_up_to }
 import ./world { World }
 
@@ -86,4 +88,19 @@ pub proof fn a_choice_suits_its_moment(world: World, choice: Choice) {
   the_life_resolves(world)
   recall(world, :heart_stops)
   recall(world, :dies_old)
+}
+
+pub proof fn every_panel_after_the_first_has_a_choice(story: Story, index: Int) {
+  require 0 < index < story.panels.size
+  claim story.panels[index].world.choices().size > 0
+
+  age_is_bounded(story, index)
+  prove story.panels[index].world.offers(:hum)
+}
+
+proof fn age_is_bounded(story: Story, index: Int) {
+  require 0 <= index < story.panels.size
+  claim index * blink <= story.panels[index].world.now <= index * 20 * year
+
+  if index > 0 { age_is_bounded(story, index - 1) }
 }

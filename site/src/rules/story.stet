@@ -58,6 +58,16 @@ pub type Story { pub readonly panels: List<Panel>, pub readonly is_finished: Boo
   // The gaps and the choices settle all the rest, so they're all that has to be saved.
   claim @panels[0] == first_panel()
   claim every i in 1..@panels.size { is_made_from(@panels[i - 1], @panels[i]) }
+  // No method, even one that's added later, takes a panel back or redraws it.
+  claim every method { goes_on_from(old self, self) }
+
+spec fn goes_on_from(earlier: Story, later: Story) -> Bool {
+  spec last = earlier.panels.size - 1
+  later.panels.size > last
+    and later.panels[..last] == earlier.panels[..last]
+    and later.panels[last].world == earlier.panels[last].world
+    and if earlier.is_finished { later == earlier }
+}
 
 fn first_panel() -> Panel { Panel { gap: 0, world: World(), shown: :event(:takeoff) } }
 
@@ -79,6 +89,10 @@ pub fn Story.age(self) -> Int {
 
 // The world at the moment of the change that a panel shows.
 pub fn Story.moment_shown(self, index: Int) -> World {
+  require 0 <= index < @panels.size
+  claim result.now
+    == if @panels[index].shown is :event(event) { event.at } else { @panels[index].world.now }
+
   panel = @panels[index]
   if index == 0 { return panel.world }
   @panels[index - 1].departure().after(panel.gap - panel.lateness())
