@@ -27,6 +27,7 @@ pub spec fn is_script_of(script: Str, story: Story) -> Bool {
 pub proof fn a_story_reads_back_as_itself(story: Story) { claim replay(write(story)) == story }
 
 pub fn write(story: Story) -> Text {
+  claim never panics
   claim is_script_of(result, story)
 
   var moves = story.panels[1..].map(write_move)
@@ -42,6 +43,8 @@ fn write_move(panel: Panel) -> Text {
 }
 
 pub fn replay(script: Str) -> Story? {
+  // Anyone can write a link.
+  claim never panics
   claim every written: Story {
     if is_script_of(script, written) { result == written }
   }

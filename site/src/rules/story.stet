@@ -58,6 +58,9 @@ pub type Story { pub readonly panels: List<Panel>, pub readonly is_finished: Boo
   // The gaps and the choices settle all the rest, so they're all that has to be saved.
   claim @panels[0] == first_panel()
   claim every i in 1..@panels.size { is_made_from(@panels[i - 1], @panels[i]) }
+  claim every i, panel in @panels {
+    panel.world.now <= i * 20 * year and panel.world.past.chosen.size <= i
+  }
   // No method, even one that's added later, takes a panel back or redraws it.
   claim every method { goes_on_from(old self, self) }
 
@@ -100,6 +103,7 @@ pub fn Story.moment_shown(self, index: Int) -> World {
 
 // Spends a panel, and returns false if there's none left.
 pub fn Story.jump(edit self, gap: Gap) -> Bool {
+  claim never panics
   claim result == (old @panels.size < 13)
   claim if not result { identical(self, old self) }
 
