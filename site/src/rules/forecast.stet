@@ -15,8 +15,18 @@ pub fn Stop.has_chance(self, thread: Thread) -> Bool {
 
 pub fn Stop.has_event(self, thread: Thread) -> Bool { @events.any(event => event.thread == thread) }
 
+spec fn promises(stop: Stop, arrival: World) -> Bool {
+  every choice: Choice {
+    stop.chances.has(choice) == (choice != :hum and arrival.offers(choice))
+  }
+}
+
 // There's a Stop for each of the gaps on offer.
 pub fn stops(world: World) -> List<Stop> {
+  // What it promises is what's on offer on arrival.
+  claim result.size == gaps.size
+  claim every rung, stop in result { promises(stop, world.after(gaps[rung])) }
+
   var found = List<Stop>(), earlier = copy world
   for gap in gaps {
     later = world.after(gap)
