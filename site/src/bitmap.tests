@@ -1,5 +1,5 @@
-// Reads the PNG that a canvas makes, so that a test can look at it. This copy of Stet has no library
-// for that. RFC 1951 and the PNG standard describe each step.
+// Reads the PNG that a canvas makes, so that a test can look at it. This copy of Stet has no
+// library for that. RFC 1951 and the PNG standard describe each step.
 import test_tabs { TestColor }
 
 // Four bytes for each pixel, which are red, green, blue and alpha.
@@ -113,7 +113,10 @@ fn Bits.code_lengths(edit self) -> (List<Int>, List<Int>) {
 }
 
 fn fixed_code_lengths() -> (List<Int>, List<Int>) {
-  (List.filled(144, 8) + List.filled(112, 9) + List.filled(24, 7) + List.filled(8, 8), List.filled(30, 5))
+  (
+    List.filled(144, 8) + List.filled(112, 9) + List.filled(24, 7) + List.filled(8, 8),
+    List.filled(30, 5),
+  )
 }
 
 // A size or a distance. Each `group` of symbols takes one more extra bit than the last.

@@ -1,5 +1,6 @@
 import ../rules/choices { Choice }
 import ../rules/clock { Gap, blink, hour }
+import ../rules/lives { lived }
 
 fn told(moves: [(Gap, Choice?)]) -> Story {
   var story = Story()
@@ -55,4 +56,52 @@ test "the epilogue of a life that wasn't" {
     "Liv married the dentist.",
     "The spruce is 19.6 meters tall.",
   ]
+}
+
+expect title(told([(blink, :reach_for_strap), (5 * second, none)])) == "The Jump"
+
+test "a marriage gives the strip its title, for as long as it lasts" {
+  courted: List<(Gap, Choice?)> = [
+    (2 * blink, :find_liv),
+    (30 * day, :post_letter),
+    (2 * year, :propose),
+  ]
+  expect title(told(courted + [(year, none)])) == "The Years Go By"
+  expect title(told(courted + [(2 * year, none)])) == "Arvid and Liv"
+}
+
+test "the line about Liv follows the courtship" {
+  fond: List<Choice> = [:find_liv, :post_letter]
+  touring: List<Choice> = fond + [:reach_for_strap, :lean, :sign, :propose]
+  lives: List<(List<Choice>, Int, Str)> = [
+    ([], day, "Liv has no idea."),
+    ([:ask_to_dance], day, "Liv has the waltz on her mind."),
+    ([:ask_to_dance, :steer_wide], day, "Liv has the waltz on her mind."),
+    ([:see_her_off], year, "Liv is in the south."),
+    (fond, 2 * year, "Liv is back, and waiting."),
+    (fond, 3 * year, "Liv is in the south."),
+    (fond + [:propose], 3 * year, "Liv and he are engaged."),
+    (fond + [:see_her_off, :ask_to_dance], 3 * year, "Liv and he are engaged."),
+    (touring, 17 * year, "Liv married him, and stayed."),
+    (touring, 18 * year, "Liv married him, and left."),
+    (touring + [:knock], 44 * year, "Liv was worth the wait."),
+    ([:knock], 44 * year, "Liv was worth the wait."),
+  ]
+  for (choices, age, line) in lives { expect of_liv(lived(choices, age).past) == line }
+}
+
+expect of_arvid(lived([:see_doctor], 68 * year - 1)) == "Arvid fell at 70 meters. He is 89."
+expect of_arvid(lived([:see_doctor], 68 * year)) == "Arvid fell at 70 meters, and lived to be 90."
+
+expect of_the_spruce(lived([], minute)) == "The spruce has lost its top."
+expect of_the_spruce(lived([:steer_wide], 40 * year)) == "The spruce is a stump."
+expect of_the_spruce(lived([], 160 * year)) == "The spruce outlived them all."
+
+expect of_the_spruce(lived([:steer_wide, :plant_cone], 55 * year + 100 * day))
+  == "The spruce's child is 3.1 meters tall."
+
+test "the tally counts the chances of every gap, and not one that a choice closed off" {
+  // Of the eight in the air he takes one, and with his strap on there's no need to steer.
+  story = told([(blink, :reach_for_strap), (second, none), (2 * second, none), (second, :hum)])
+  expect tally(story) == "You made 2 choices, and let 6 chances go by."
 }
