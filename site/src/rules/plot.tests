@@ -66,6 +66,54 @@ test "every event can happen, and every choice can make a difference" {
   expect idle == Set<Choice>()
 }
 
+// What a reader who makes a choice is hoping for.
+table hopes(choice: Choice) -> List<Event> {
+  :reach_for_strap  => [:strap_holds]
+  :grin             => [:front_page]
+  :talk_to_reporter => [:front_page]
+  :find_liv         => [:eyes_meet]
+  :taste_snow       => [:snowflake_tasted]
+  :lean             => [:rides_the_gust]
+  :memorize_view    => [:paints_the_view]
+  :shout            => [:echo]
+  :steer_wide       => [:tumbles]
+  :find_buckle      => [:buckle_found]
+  :splint_spruce    => [:spruce_heals]
+  :ask_to_dance     => [:dance, :bedside_dance]
+  :long_way_home    => [:northern_lights]
+  :see_her_off      => [:farewell]
+  :bend_the_knee    => [:walks_again]
+  :post_letter      => [:letter_answered]
+  :sign             => [:joins_the_team]
+  :train_late       => [:champion]
+  :propose          => [:engaged]
+  :feed_stray       => [:dog_stays]
+  :listen           => [:marriage_deepens]
+  :coach_tove       => [:tove_flies, :tove_falls]
+  :check_straps     => [:tove_flies]
+  :mend_ramp        => [:hill_rebuilt]
+  :speak_for_spruce => [:spruce_spared]
+  :plant_cone       => [:seedling_rises]
+  :knock            => [:late_love]
+  :see_doctor       => [:dies_old]
+  :climb_again      => [:last_look]
+  :leave_coffee     => [:coffee_custom]
+  :tell_story       => [:legend]
+  :scatter_cones    => [:forest]
+  :dig              => [:buckle_unearthed]
+  :save_plank       => [:fiddle]
+  :pack_snow        => [:child_flies]
+  :hum              => [:waltz_returns]
+}
+
+test "a choice brings what it's made for, which never comes without it" (seed: u16) {
+  past = whole(some_choices(seed))
+  for choice in Choice.all {
+    is_sought = past.chosen.any(made => hopes(made) == hopes(choice))
+    expect hopes(choice).any(event => past.saw(event)) == is_sought
+  }
+}
+
 test "left alone, he falls, limps, loses Liv and dies at 72, but the spruce is safe" {
   past = whole([])
   expect past.saw(:crashes) and past.saw(:limps) and past.saw(:marries_the_dentist)
