@@ -1,4 +1,4 @@
-import test_tabs { css, open_tab, wait }
+import test_tabs { BrowserTab, css, open_tab, wait }
 import ./reader { age, finish_strip, on_stage, pass }
 
 with test_tabs
@@ -91,6 +91,35 @@ test "a finished strip stays on the shelf, and its link shows it in another brow
 
   friend = open_tab("/?{link.cut('?').1 else ""}", browser: "friend")
   expect friend.texts(css("#title")) == ["About One Second"] and friend.count(css(".shelf")) == 0
+}
+
+fn finish_twelve(tab: BrowserTab, gap: Int) {
+  tab.store(:local, "story", "\"{List.filled(12, "{gap}").join(".")}\"")
+  wait(50ms)
+  finish_strip(tab)
+}
+
+test "the shelf keeps every finished strip once, with the newest first" {
+  set_time_limit(2m)
+
+  (tab, other) = (open_tab("/"), open_tab("/"))
+  finish_twelve(tab, 100)
+  finish_twelve(other, 20 * 365 * 86_400_000)
+  finish_twelve(tab, 100)
+  tab.reload()
+  expect tab.texts(css(".shelf li"))
+    == ["The Long Way Down (240 years)", "About One Second (1.2 seconds)"]
+
+  // They share only the takeoff.
+  expect tab.is_visible("Between them they show 25 of the 122 things that can happen.")
+}
+
+test "making your own after a link starts a new strip if yours was finished, and that one is kept" {
+  tab = open_tab("/")
+  finish_twelve(tab, 200)
+  tab.visit("/?strip={blinks}")
+  tab.click("Make your own")
+  expect age(tab) == "0 seconds" and tab.texts(css(".shelf a")) == ["Still in the Air"]
 }
 
 test "reading a link leaves the reader's own story alone" {
