@@ -19,7 +19,7 @@ test "the age is the exact sum of the gaps" {
   }
 
   expect age(tab) == "20 years, 1 day, 1 minute, 0.1 seconds"
-  expect tab.is_visible("6 panels left")
+  expect tab.is_visible("6 panels left") and tab.count(css(".pips i:not(.spent)")) == 6
 }
 
 test "a choice is spoken in its panel, and changes what happens next" {

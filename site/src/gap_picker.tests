@@ -28,6 +28,14 @@ test "the strap's lane shows when it can be caught, and follows the choice that'
   expect marked(tab, "strap", "event") == [3, 6, 14, 28]
 }
 
+test "each lane has its own thread's chances and events" {
+  tab = open_tab("/")
+  expect marked(tab, "spruce", "chance") == [6, 7, 8, 9, 10, 11, 12]
+  expect marked(tab, "spruce", "event") == [3, 7, 22, 27, 30]
+  expect marked(tab, "hill", "chance") == [0, 1, 2, 5, 8, 9, 10, 11, 12, 30]
+  expect marked(tab, "hill", "event") == [3, 4, 17, 22, 28]
+}
+
 test "the outlook names what a gap is in time for, and those are the choices on arrival" {
   tab = open_tab("/")
   tab.type("Gap", "4")

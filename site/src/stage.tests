@@ -11,6 +11,14 @@ test "the gutter slides past with the gap's name in it" {
   expect tab.count(css(".behind")) == 0
 }
 
+test "the panel that slides away is the one that was on the stage" {
+  tab = open_tab("/")
+  pass(tab, "a blink")
+  tab.click("Let a blink pass")
+  expect tab.attribute(css(".behind canvas"), "aria-label")
+    == "The strap on his left boot slips one hole."
+}
+
 test "a double click spends only one panel" {
   tab = open_tab("/")
   tab.double_click("Let 0.5 seconds pass")

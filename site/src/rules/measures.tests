@@ -17,6 +17,25 @@ expect spruce_nanometers(lived([:steer_wide, :plant_cone], 46 * year + 100 * day
 
 expect light(World().after(3 * hour)) == :dusk and light(World().after(17 * hour)) == :day
 expect season(World().after(year + 130 * day)) == :summer
+
+test "each season and each light comes round once, in its turn" {
+  seasons = List.filled_by(365, days => season(World().after(days * day)))
+  expect seasons
+    == List.filled(60, Season.winter)
+      + List.filled(60, Season.spring)
+      + List.filled(90, Season.summer)
+      + List.filled(70, Season.autumn)
+      + List.filled(85, Season.winter)
+
+  // From two in the afternoon.
+  lights = List.filled_by(24, hours => light(World().after(hours * hour)))
+  expect lights
+    == List.filled(3, Light.day)
+      + List.filled(2, Light.dusk)
+      + List.filled(12, Light.night)
+      + List.filled(7, Light.day)
+}
+
 expect arvids_age(World().after(year - 1)) == 22
 
 expect spell_length(1) == "1 nanometer"

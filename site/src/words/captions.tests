@@ -1,4 +1,5 @@
 import ../rules/changes { headline }
+import ../rules/choices { Choice }
 import ../rules/clock { blink, day, hour, minute, year }
 import ../rules/lives { lived }
 
@@ -30,4 +31,8 @@ test "the figures in the captions are those of the world" {
 test "each event has a caption of its own, short enough for two lines" {
   expect Set.of(Event.all.map(event => Text(event_caption(event)))).size == Event.all.size
   for event in Event.all { expect event_caption(event).char_count() <= 80 }
+}
+
+test "each choice has a balloon of its own" {
+  expect Set.of(Choice.all.map(choice => Text(balloon(choice)))).size == Choice.all.size
 }
