@@ -119,6 +119,8 @@ pub fn unseen(before: World, after: World) -> Unseen {
   events = news(before, after).filter(event => :event(event) != shown)
   var greatest = events.sorted_by(event => -event.weight)
   greatest.truncate(3)
+
+  // Picking both lists out of `events` keeps them in order of time.
   proof history.filter_keeps_turns(events, event => greatest.has(event))
   proof history.filter_keeps_turns(events, event => not greatest.has(event))
   Unseen {

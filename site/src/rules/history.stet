@@ -1,5 +1,5 @@
-// What makes a past one that could really have come about, and the proof that waiting keeps it so.
-// None of this is built into the page.
+// What makes a past one that could really have come about, and the proof that waiting and choosing
+// keep it so. None of this is built into the page.
 import ./choices { Choice }
 import ./events { Event }
 import ./plot { Past }
@@ -66,6 +66,7 @@ pub proof fn choosing_keeps_them_allowed(past: Past, chosen: Past, choice: Choic
   claim were_allowed(chosen, now)
 }
 
+// If this fails, a choice in choices.stet stays open past the time of an event that depends on it.
 pub proof fn a_choice_closes_before_what_it_decides(
   past: Past,
   chosen: Past,
@@ -102,13 +103,12 @@ pub proof fn waiting_keeps_the_fit(before: Past, after: Past, start: Int, end: I
   require every i in before.happened.size..after.happened.size { start < after.happened[i].at }
   claim fits_choices(after, end)
 
+  // The new events all have later turns, so they can't change what led up to an old one.
   spec added = after.happened[before.happened.size..]
   prove every event: Event {
     if event.at <= start { leading_up_to(after, event) == leading_up_to(before, event) }
   } by {
     prove every other in added { Int(other) >= Int(event) } by { turns_follow_time(other, event) }
-    filter_none(added, other => Int(other) < Int(event))
-    filter_join(before.happened, added, other => Int(other) < Int(event))
   }
 }
 
@@ -131,6 +131,7 @@ pub proof fn waiting_resolves(past: Past, start: Int, end: Int) {
     }
   }
 
+  // Any event will do here, since this is only for the order of the result.
   settle_is_exact(past, events, :takeoff)
   prove every event: Event {
     settle(past, events).saw(event)
@@ -144,7 +145,7 @@ pub proof fn turns_follow_time(one: Event, other: Event) {
   claim if Int(one) <= Int(other) { one.at <= other.at }
 }
 
-pub proof fn few_are_in_turn(events: [Event]) {
+proof fn few_are_in_turn(events: [Event]) {
   require are_in_turn(events)
   claim events.size <= Event.all.size
 

@@ -2,7 +2,6 @@
 // and the causes in plot.stet, so that a slip in those fails the proof.
 import ./choices { Choice }
 import ./events { Event }
-import ./clock { blink, year }
 import ./story { Story }
 import ./history { is_exception, leading_up_to }
 import ./world { World }
@@ -15,9 +14,6 @@ spec fn ends_one_way(world: World, ways: [Event]) -> Bool {
 
 pub proof fn the_strap_resolves(world: World) {
   claim ends_one_way(world, [:strap_holds, :strap_gives])
-
-  recall(world, :strap_holds)
-  recall(world, :strap_gives)
 }
 
 pub proof fn the_flight_resolves(world: World) {
@@ -35,10 +31,8 @@ pub proof fn the_courtship_resolves(world: World) {
   claim ends_one_way(world, [:marries_the_dentist, :marriage_deepens, :quiet_table, :liv_leaves])
   claim ends_one_way(world, [:wedding, :marries_the_dentist])
 
-  recall(world, :marriage_deepens)
   recall(world, :quiet_table)
   recall(world, :liv_leaves)
-  recall(world, :wedding)
   recall(world, :marries_the_dentist)
 }
 
@@ -46,15 +40,11 @@ pub proof fn the_spruce_resolves(world: World) {
   claim ends_one_way(world, [:spruce_felled, :spruce_spared, :spruce_too_crooked])
 
   recall(world, :spruce_felled)
-  recall(world, :spruce_spared)
   recall(world, :spruce_too_crooked)
 }
 
 pub proof fn the_life_resolves(world: World) {
   claim ends_one_way(world, [:heart_stops, :dies_old])
-
-  recall(world, :heart_stops)
-  recall(world, :dies_old)
 }
 
 // Brings the cause of one event into a proof.
@@ -85,22 +75,9 @@ pub proof fn a_choice_suits_its_moment(world: World, choice: Choice) {
   claim if choice == :grin { not world.past.saw(:flashbulb) }
 
   the_flight_resolves(world)
-  the_life_resolves(world)
-  recall(world, :heart_stops)
-  recall(world, :dies_old)
 }
 
 pub proof fn every_panel_after_the_first_has_a_choice(story: Story, index: Int) {
   require 0 < index < story.panels.size
   claim story.panels[index].world.choices().size > 0
-
-  age_is_bounded(story, index)
-  prove story.panels[index].world.offers(:hum)
-}
-
-proof fn age_is_bounded(story: Story, index: Int) {
-  require 0 <= index < story.panels.size
-  claim index * blink <= story.panels[index].world.now <= index * 20 * year
-
-  if index > 0 { age_is_bounded(story, index - 1) }
 }

@@ -107,7 +107,6 @@ proof fn joined_moves_split(moves: [Text]) {
   if moves.size <= 1 { return }
   last = moves.size - 1
   joined_moves_split(moves[..last])
-  parts_join(moves[..last].join("."), '.', moves[last])
 }
 
 proof fn a_move_reads_back(panel: Panel) {

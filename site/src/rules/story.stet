@@ -58,6 +58,7 @@ pub type Story { pub readonly panels: List<Panel>, pub readonly is_finished: Boo
   // The gaps and the choices settle all the rest, so they're all that has to be saved.
   claim @panels[0] == first_panel()
   claim every i in 1..@panels.size { is_made_from(@panels[i - 1], @panels[i]) }
+  // These bounds are why no sum overflows.
   claim every i, panel in @panels {
     panel.world.now <= i * 20 * year and panel.world.past.chosen.size <= i
   }
