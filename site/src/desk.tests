@@ -114,6 +114,13 @@ test "the shelf keeps every finished strip once, with the newest first" {
   expect tab.is_visible("Between them they show 25 of the 122 things that can happen.")
 }
 
+test "a damaged strip is left off the shelf, and the others stay" {
+  tab = open_tab("/")
+  tab.store(:local, "shelf", `{"scripts":["100-propose","` + blinks + `"]}`)
+  tab.reload()
+  expect tab.texts(css(".shelf a")) == ["About One Second"]
+}
+
 test "making your own after a link starts a new strip if yours was finished, and that one is kept" {
   tab = open_tab("/")
   finish_twelve(tab, 200)
