@@ -25,28 +25,54 @@ It's written in Stet, whose pages are experimental. It has been tried only in Ch
 These are **proved,** for every story that can be made, in site/src/rules:
 
 - Time only moves forward. Each panel is from a blink to twenty years later than the one before, and
-  neither a gap nor a choice changes an earlier panel or undoes anything that has happened.
+  no move changes an earlier panel or undoes anything that has happened.
 - The gaps add up exactly to the age of the story. Putting that age into words is only tested.
-- A long gap gives the same world as two shorter ones with no choice between them, wherever it's cut,
-  and so the same as any number of them.
+- A long gap gives the same world as two shorter ones with no choice between them, wherever it's
+  cut, and so the same as any number of them.
+- Whatever you jump past resolves. An event happens at its time if it has its cause, and never
+  otherwise. The strap, the flight, the courtship, the spruce's meeting with the woodcutters and
+  Arvid's life each end in just one way. That plot.stet gives the right causes is only tested.
 - Each panel shows something that changed since the one before, and nothing else that changed has a
-  greater weight. An event always beats a steady change, such as the season. The weights are the
-  author's judgment, in events.stet and changes.stet. Measuring the steady changes is only tested.
-- There are at most twelve panels after the first, and a gap is never refused while one is left.
-- A panel has at most one choice, which was on offer there. A gap makes no choice for you, and a
-  chance is never offered once its time is up.
+  greater weight. Of two events that weigh the same, it shows the earlier. An event always beats a
+  steady change, such as the season. Measuring the steady changes is only tested.
+- A gap in which Arvid dies shows his death. Next come six turning points, such as his wedding, and
+  then fifteen milestones, as listed in stakes.stet, and none loses its panel to a lesser event. Nor
+  does the landing, in a gap that ends before the dance. Beyond that, the weights are the author's
+  judgment, and only the panels of a few sample strips are tested.
+- Every other event of a gap is in its list, once, and each half of the list is in order of time. No
+  "smaller thing" outweighs one on top. That there are three on top is only tested.
+- There are at most twelve panels after the first, and the rules never refuse a gap while one is
+  left.
+- Every panel after the first has a choice on offer. It has at most one made, which was on offer
+  there, and a gap makes none for you. The forecast for a gap has just the choices that will be on
+  offer after it, apart from humming.
+- A choice is never offered once an event that it decides is past. There are two exceptions: the
+  strap can still be saved after its second slip, and the waltz can be hummed at any time. Nobody is
+  offered a choice that's made in the air once he has landed, or one of Arvid's own once he has
+  died.
+- Every story reads back as itself from the text that's saved or put in a link. Writing that text,
+  reading any text at all, and letting a gap pass can't panic.
 
-The proofs are about calls that return, and don't rule out a panic.
+**Where the proofs stop.** They end at the values that the rules hand to the page. Nothing is proved
+about desk.stet, the browser's storage, the views, the words or the drawing. The other claims are
+about calls that return, and don't rule out a panic elsewhere, as in the drawing.
 
 These are **only tested:**
 
-- Whatever you jump past resolves, and in just one way. Every event can happen, every choice can make
-  a difference, and every panel after the first has a choice to make.
-- The ruler's forecast, the figures in the captions, the title and the epilogue.
-- Saving, links, two tabs at once, a double click, and fitting a phone.
+- The lesser threads, such as the buckle and the hill, end in just one way. Every event can happen,
+  every choice can make a difference, and each brings about the event that it's made for.
+- The page shows what the rules give it: the age, the panel, the choices, the ruler and the list.
+- The ruler's dots and its "Too late to", the figures in the captions, the title and the epilogue.
+- Saving, the shelf, links, two tabs at once, a double click, and fitting a phone. Four saved
+  strips, which between them make every choice, have to go on reading the same.
 - The drawing. Every event's picture is drawn to the end without an error, and a few are checked by
-  their pixels. Of the saved picture, only the format and size are tested. Whether a picture suits
-  its caption, and the look of the slide between panels, were checked by eye.
+  their pixels. For one strip, the saved picture is compared with the page, panel by panel, at a
+  grid of points. Its lettering, whether a picture suits its caption, and the look of the slide
+  between panels were checked by eye.
+
+One rule is **checked as the page runs,** at each save: a tab saves only over the story that it was
+showing. If another tab has moved on unheard, the move is dropped, and the tab catches up. Browsers
+have no lock for this, so of two moves within a few milliseconds, one could still be lost.
 
 ## What the brief left open
 
@@ -55,14 +81,18 @@ These are **only tested:**
 - Everything that can happen has a fixed time, and the choices decide which things do.
 - Of two changes with the same weight, the earlier is shown.
 - A strip always has all thirteen panels. There's no undo, though you can start over.
+- A saved story that has been damaged gives way to a new one, and a damaged strip is left off the
+  shelf.
 - Twelve long gaps come to 240 years, so after Arvid's death the choices fall to whoever is there.
 
 ## Where things are
 
 In site/src, rules/ has the clock, the events, the choices, the plot and the story, with no vars or
-views. words/ has the captions, the balloons and the ending, and art/ draws on the canvas. desk.stet
-has the page's state, and the other files are its views. To add an event, give it a row in
-rules/events.stet, and the compiler will ask for its cause, its caption and its scene.
+views. There, history.stet, promises.stet and stakes.stet hold only claims and their proofs. words/
+has the captions, the balloons and the ending, and art/ draws on the canvas. desk.stet has the
+page's state, and the other files are its views. To add an event, give it a row in
+rules/events.stet, and the compiler will ask for its cause, its caption and its scene. If it weighs
+as much as a milestone, the prover will ask for its place in stakes.stet.
 
 The page uses Stet's look, dialog and toasts. It leaves out extra/undo, since time only moves forward;
 shortcuts, since the slider and the radio buttons have all the keys that it needs; tooltips, since the
