@@ -142,3 +142,13 @@ test "a link that's been cut short says so" {
   expect tab.is_visible("That link doesn't hold a whole strip, so here is your own.")
   expect age(tab) == "0 seconds"
 }
+
+test "a saved story that can't be read isn't rubbed out without a word" {
+  tab = open_tab("/")
+  tab.store(:local, "story", `"100-grin.5000.100-yodel"`)
+  tab.reload()
+  expect tab.texts(css(".alert")) == ["Your saved story couldn't be read, so here is a new one."]
+  pass(tab, "a blink")
+  expect tab.count(css(".alert")) == 0
+  expect tab.stored(:local, "story.unread") == `"100-grin.5000.100-yodel"`
+}
