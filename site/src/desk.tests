@@ -1,4 +1,4 @@
-import test_tabs { BrowserTab, css, open_tab, wait }
+import test_tabs { BrowserTab, css, open_blank_tab, open_tab, wait }
 import ./reader { age, finish_strip, on_stage, pass }
 
 with test_tabs
@@ -151,4 +151,39 @@ test "a saved story that can't be read isn't rubbed out without a word" {
   pass(tab, "a blink")
   expect tab.count(css(".alert")) == 0
   expect tab.stored(:local, "story.unread") == `"100-grin.5000.100-yodel"`
+}
+
+// Cuts saved text short or changes a letter of it, some eighths of the way along.
+fn damaged(text: Str, eighths: Int, is_cut: Bool) -> Text {
+  at = text.size * eighths / 8
+  text.first_bytes(at) + if is_cut { "" } else { "x{text.bytes[at + 1..].utf8_lossy()}" }
+}
+
+fn is_stored(tab: BrowserTab, text: Str) -> Bool {
+  tab.stored_keys(:local).any(key => tab.stored(:local, key) == text)
+}
+
+test "however the story is damaged, the reader is told and its text is kept" {
+  set_time_limit(2m)
+
+  saved = damaged(`"100-reach_for_strap.5000-ask_to_dance"`, each(0..8), each(false, true))
+  tab = open_blank_tab()
+  tab.store(:local, "story", saved)
+  tab.visit("/")
+  expect tab.count(css(".alert")) == 1
+  pass(tab, "a blink")
+  expect is_stored(tab, saved)
+}
+
+test "however the shelf is damaged, the reader is told and its text is kept" {
+  set_time_limit(2m)
+
+  saved = damaged(`{"scripts":["` + blinks + `"]}`, each(0..8), each(false, true))
+  tab = open_blank_tab()
+  tab.store(:local, "shelf", saved)
+  tab.visit("/")
+  expect tab.count(css(".alert")) == 1
+  finish_twelve(tab, 200)
+  expect is_stored(tab, saved)
+    or (tab.stored(:local, "shelf") else "").starts_with(saved.first_bytes(saved.size - 2))
 }
