@@ -34,6 +34,9 @@ view Page() {
           "That link doesn't hold a whole strip, so here is your own."
         </p>
       }
+      if desk.is_story_damaged {
+        <p class="alert" role="alert">"Your saved story couldn't be read, so here is a new one."</p>
+      }
       if desk.story.is_finished {
         <Reading story={desk.story}>
           <button class="primary" on.click={desk.start_again()}>"Start another"</button>

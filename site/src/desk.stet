@@ -12,13 +12,28 @@ const first_rung = 3
 data SavedShelf { scripts: List<Text> = [] }
 SavedShelf is Json
 
-live saved_story = storage.slot<Text>("story", "")
-live saved_shelf = storage.slot("shelf", SavedShelf {})
+// A slot keeps a copy of text that it can't read, so a script that won't replay counts as that.
+fn read_script(saved: Str) -> Text? {
+  script.write(try script.replay(try json.try_decode<Text>(saved)))
+}
 
-pub live story = script.replay(@saved_story.value) else Story()
+// A shelf is saved only with a strip on it, so one that reads as empty has been damaged.
+fn read_shelf(saved: Str) -> SavedShelf? {
+  found = try json.try_decode<SavedShelf>(saved)
+  if found.scripts.is_empty() { none } else { found }
+}
+
+live saved_story = storage.slot<Text>("story", "", from_text: read_script)
+live saved_shelf = storage.slot("shelf", SavedShelf {}, from_text: read_shelf)
+
+pub live story = script.replay(@saved_story.value) else panic("the slot's script always replays")
+pub live is_story_damaged = @saved_story.is_unreadable
 
 // The newest is first.
 pub live shelf = @saved_shelf.value.scripts.reversed().filter_map(text => script.replay(text))
+
+pub live is_shelf_damaged =
+  @saved_shelf.is_unreadable or @shelf.size < @saved_shelf.value.scripts.size
 
 // A position in the list of gaps.
 pub var rung = first_rung
