@@ -187,3 +187,26 @@ test "however the shelf is damaged, the reader is told and its text is kept" {
   expect is_stored(tab, saved)
     or (tab.stored(:local, "shelf") else "").starts_with(saved.first_bytes(saved.size - 2))
 }
+
+test "a yes to starting over doesn't throw away a story that was begun since the question" {
+  (tab, other) = (open_tab("/"), open_tab("/"))
+  pass(tab, "a blink")
+  tab.click("Start over")
+  other.click("Start over")
+  other.click("Throw it away")
+  pass(other, "1 year")
+  tab.click("Throw it away")
+  expect age(tab) == "1 year" and age(other) == "1 year"
+}
+
+test "a strip that was finished while storage was full isn't lost by starting another" {
+  tab = open_tab("/")
+  tab.store(:local, "story", "\"{"100.".repeat(11)}100\"")
+  wait(50ms)
+  tab.set_storage_full(true)
+  finish_strip(tab)
+  tab.set_storage_full(false)
+  tab.click("Start another")
+  tab.reload()
+  expect tab.texts(css(".shelf a")) == ["About One Second"]
+}
