@@ -5,9 +5,17 @@ import ./desk
 import ./reading { Reading }
 import ./rules/clock
 import ./rules/script
-import ./rules/story { Story, most_panels }
+import ./rules/story { Story, goes_on_from, most_panels }
 import ./shelf { Shelf }
 import ./workbench { Workbench }
+
+// No handler loses a panel of the reader's story, unless that very story is safe on the shelf or
+// the reader has agreed to it.
+claim before desk.save(seen, next) {
+  goes_on_from(seen, next)
+    or desk.shelve(seen) returned true
+    or desk.agrees_to_lose(seen) returned true
+}
 
 // A link can carry a finished strip. Reading it leaves the reader's own story as it was.
 live link = router.query("strip")

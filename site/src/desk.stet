@@ -1,6 +1,7 @@
 // The story that the reader is making, the gap that they have in mind, and their finished strips.
 import json { Json }
 import storage
+import widgets/dialog
 import ./rules/choices { Choice }
 import ./rules/clock { Gap, gaps, share_of_ruler }
 import ./rules/script
@@ -43,15 +44,16 @@ pub fn set_rung(rung: Int) { @rung = rung.clamp(0, gaps.size - 1) }
 
 // A tab that was asleep may not have heard of another's moves. Then this saves nothing, and the tab
 // catches up, since its move was meant for a panel that's no longer the latest.
-fn save(story: Story) {
-  (seen, next) = (copy @saved_story.value, script.write(story))
-  @saved_story.change(saved => if saved == seen { saved = next })
+pub fn save(seen: Story, next: Story) {
+  (seen_script, next_script) = (script.write(seen), script.write(next))
+  @saved_story.change(saved => if saved == seen_script { saved = next_script })
 }
 
 // Makes a move, and saves the story if it allowed that.
 fn make_move(move: fn(edit Story) -> Bool) {
-  var next = copy @story
-  if move(edit next) { save(next) }
+  seen = copy @story
+  var next = copy seen
+  if move(edit next) { save(seen, next) }
 }
 
 pub fn choose(choice: Choice?) { make_move((edit story) => story.choose(choice)) }
@@ -74,12 +76,27 @@ pub action jump() {
 pub fn finish() {
   if jump.running { return }
   make_move((edit story) => story.finish())
-  if not @story.is_finished { return }
-  text = script.write(@story)
+  if @story.is_finished { _ = shelve(@story) }
+}
+
+// Returns whether the shelf has been saved with the strip on it.
+pub fn shelve(story: Story) -> Bool {
+  text = script.write(story)
   @saved_shelf.change(it => if not it.scripts.has(text) { it.scripts.push(text) })
+  not @saved_shelf.has_failed
+}
+
+pub fn agrees_to_lose(_: Story) -> Bool {
+  await dialog.confirm(
+    "Throw this strip away?",
+    detail: "Time only moves forward, but Arvid can always jump again.",
+    accept: "Throw it away",
+    decline: "Keep going",
+    is_destructive: true,
+  )
 }
 
 pub fn start_again() {
-  save(Story())
+  save(@story, Story())
   @rung = first_rung
 }

@@ -1,5 +1,4 @@
 // The page while a strip is being made.
-import widgets/dialog
 import ./choice_picker { ChoicePicker }
 import ./desk
 import ./gap_picker { GapPicker }
@@ -26,14 +25,7 @@ pub view Workbench() {
 }
 
 fn start_over() {
-  is_sure = await dialog.confirm(
-    "Throw this strip away?",
-    detail: "Time only moves forward, but Arvid can always jump again.",
-    accept: "Throw it away",
-    decline: "Keep going",
-    is_destructive: true,
-  )
-  if is_sure { desk.start_again() }
+  if await desk.agrees_to_lose(desk.story) { desk.start_again() }
 }
 
 view Welcome() {

@@ -65,7 +65,7 @@ pub type Story { pub readonly panels: List<Panel>, pub readonly is_finished: Boo
   // No method, even one that's added later, takes a panel back or redraws it.
   claim every method { goes_on_from(old self, self) }
 
-spec fn goes_on_from(earlier: Story, later: Story) -> Bool {
+pub spec fn goes_on_from(earlier: Story, later: Story) -> Bool {
   spec last = earlier.panels.size - 1
   later.panels.size > last
     and later.panels[..last] == earlier.panels[..last]
