@@ -17,6 +17,8 @@ claim before desk.save(seen, next) {
     or desk.agrees_to_lose(seen) returned true
 }
 
+claim never uses Storage.set except [desk.save, desk.shelve]
+
 // A link can carry a finished strip. Reading it leaves the reader's own story as it was.
 live link = router.query("strip")
 live linked_story = finished_story(@link else "")
@@ -34,7 +36,7 @@ view Page() {
     </header>
     if @linked_story is some(story) {
       <Reading story={story}>
-        <button class="primary" on.click={leave_link()}>"Make your own"</button>
+        <button class="primary" on.click={await leave_link()}>"Make your own"</button>
       </Reading>
     } else {
       if @link is not none {
@@ -47,7 +49,7 @@ view Page() {
       }
       if desk.story.is_finished {
         <Reading story={desk.story}>
-          <button class="primary" on.click={desk.start_again()}>"Start another"</button>
+          <button class="primary" on.click={await desk.start_again()}>"Start another"</button>
         </Reading>
       } else {
         <Workbench/>
@@ -60,7 +62,7 @@ view Page() {
 }
 
 fn leave_link() {
-  if desk.story.is_finished { desk.start_again() }
+  if desk.story.is_finished { await desk.start_again() }
   router.push("?")
 }
 

@@ -86,17 +86,26 @@ pub fn shelve(story: Story) -> Bool {
   not @saved_shelf.has_failed
 }
 
-pub fn agrees_to_lose(_: Story) -> Bool {
+pub fn agrees_to_lose(story: Story) -> Bool {
   await dialog.confirm(
-    "Throw this strip away?",
-    detail: "Time only moves forward, but Arvid can always jump again.",
+    if story.is_finished { "Throw your finished strip away?" } else { "Throw this strip away?" },
+    detail: if story.is_finished {
+      "This browser wouldn't keep it. You can still save it as a picture, or copy its link."
+    } else {
+      "Time only moves forward, but Arvid can always jump again."
+    },
     accept: "Throw it away",
-    decline: "Keep going",
+    decline: if story.is_finished { "Keep it" } else { "Keep going" },
     is_destructive: true,
   )
 }
 
+// A finished strip is shelved again here, since that may have failed when it was finished.
 pub fn start_again() {
-  save(@story, Story())
-  @rung = first_rung
+  seen = copy @story
+  is_kept = seen.is_finished and shelve(seen)
+  if is_kept or await agrees_to_lose(seen) {
+    save(seen, Story())
+    @rung = first_rung
+  }
 }

@@ -210,3 +210,16 @@ test "a strip that was finished while storage was full isn't lost by starting an
   tab.reload()
   expect tab.texts(css(".shelf a")) == ["About One Second"]
 }
+
+test "a strip that can't be shelved goes only if the reader says so" {
+  (address, button) = each(("/", "Start another"), ("/?strip={blinks}", "Make your own"))
+  (answer, is_kept) = each(("Keep it", true), ("Throw it away", false))
+  tab = open_blank_tab()
+  tab.store(:local, "story", "\"{"200.".repeat(12)}end\"")
+  tab.visit(address)
+  tab.set_storage_full(true)
+  tab.click(button)
+  tab.click(answer)
+  expect tab.texts(css("#title, .age"))
+    == if is_kept { ["Still in the Air"] } else { ["0 seconds"] }
+}

@@ -18,14 +18,10 @@ pub view Workbench() {
     </div>
     if desk.story.panels.size > 1 {
       <StripSoFar story={desk.story}>
-        <button class="small" on.click={await start_over()}>"Start over"</button>
+        <button class="small" on.click={await desk.start_again()}>"Start over"</button>
       </StripSoFar>
     }
   </main>
-}
-
-fn start_over() {
-  if await desk.agrees_to_lose(desk.story) { desk.start_again() }
 }
 
 view Welcome() {
