@@ -40,3 +40,13 @@ test "a screen reader is told of each new panel" {
   pass(tab, "a blink")
   expect tab.texts(css("main [role=status]")) == ["The strap on his left boot slips one hole."]
 }
+
+test "holding Enter on the ruler spends only one panel" {
+  tab = open_tab("/")
+  tab.focus("Gap")
+  tab.key_down("enter")
+  wait(1s)
+  tab.key_repeat("enter")
+  tab.key_up("enter")
+  expect age(tab) == "0.5 seconds"
+}
