@@ -1,5 +1,6 @@
 import test_tabs { css, open_tab, role, wait }
 import ./reader { age, pass }
+import ./rules/clock { gap_name, gaps }
 
 with test_tabs
 
@@ -49,4 +50,32 @@ test "holding Enter on the ruler spends only one panel" {
   tab.key_repeat("enter")
   tab.key_up("enter")
   expect age(tab) == "0.5 seconds"
+}
+
+test "no key that's held, on any control that lets time pass, spends a second panel" {
+  (control, key) =
+    each(("Gap", "enter"), ("Let 0.5 seconds pass", "enter"), ("Let 0.5 seconds pass", "space"))
+  tab = open_tab("/")
+  tab.focus(control)
+  tab.key_down(key)
+  for _ in 0..8 {
+    wait(250ms)
+    tab.key_repeat(key)
+  }
+
+  tab.key_up(key)
+  expect tab.is_visible("11 panels left")
+}
+
+// Most systems take two clicks for a double click if they're less than half a second apart.
+test "the slowest double click spends only one panel, whatever the gap" {
+  set_time_limit(2m)
+
+  gap = each(gaps)
+  tab = open_tab("/")
+  tab.type("Gap", "{gaps.find(gap) else panic("it's one of the gaps")}")
+  tab.click("Let {gap_name(gap)} pass")
+  wait(499ms)
+  tab.click("Let {gap_name(gap)} pass")
+  expect tab.is_visible("11 panels left")
 }
