@@ -58,8 +58,9 @@ fn make_move(move: fn(edit Story) -> Bool) {
 
 pub fn choose(choice: Choice?) { make_move((edit story) => story.choose(choice)) }
 
+// Even the shortest slide outlasts a slow double click.
 pub fn slide_time(gap: Gap) -> Duration {
-  Duration.from_ms((450.0 + 500.0 * share_of_ruler(gap)).to_int_clamped())
+  Duration.from_ms((500.0 + 450.0 * share_of_ruler(gap)).to_int_clamped())
 }
 
 // This runs for as long as the panels slide. A spent panel can't be had back, so a double click

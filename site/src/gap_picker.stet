@@ -73,7 +73,7 @@ view Ruler() {
         max={gaps.size - 1}
         value={desk.rung}
         on.input={desk.set_rung(value)}
-        on.keydown.enter={desk.jump()}
+        on.keydown.enter={if not event.repeat { desk.jump() }}
       />
     </div>
   </div>
