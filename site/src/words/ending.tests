@@ -105,3 +105,13 @@ test "the tally counts the chances of every gap, and not one that a choice close
   story = told([(blink, :reach_for_strap), (second, none), (2 * second, none), (second, :hum)])
   expect tally(story) == "You made 2 choices, and let 6 chances go by."
 }
+
+test "a spruce that was felled didn't outlive them all" {
+  expect of_the_spruce(lived([:steer_wide, :plant_cone], 160 * year))
+    == "The spruce's child outlived them all."
+}
+
+test "a spruce that has mended no longer lacks its top" {
+  expect of_the_spruce(lived([:splint_spruce], 100 * day)) == "The spruce is 83.6 centimeters tall."
+  expect of_the_spruce(lived([], 100 * day)) == "The spruce is 83.6 centimeters tall."
+}
