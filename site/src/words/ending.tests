@@ -1,6 +1,7 @@
 import ../rules/choices { Choice }
 import ../rules/clock { Gap, blink, hour }
-import ../rules/lives { lived }
+import ../rules/events { Event }
+import ../rules/lives { lived, some_choices }
 
 fn told(moves: [(Gap, Choice?)]) -> Story {
   var story = Story()
@@ -114,4 +115,49 @@ test "a spruce that was felled didn't outlive them all" {
 test "a spruce that has mended no longer lacks its top" {
   expect of_the_spruce(lived([:splint_spruce], 100 * day)) == "The spruce is 83.6 centimeters tall."
   expect of_the_spruce(lived([], 100 * day)) == "The spruce is 83.6 centimeters tall."
+}
+
+// What a reader would take each line to mean.
+fn is_true(line: Str, past: Past) -> Bool {
+  are_both_dead = not past.is_alive() and past.saw(:liv_dies)
+  has_left = past.saw(:farewell) or past.saw(:train_leaves)
+  match line {
+    "Liv has no idea." => not past.saw(:eyes_meet) and not past.saw(:dance) and not has_left
+    "Liv knows that he looked." => past.saw(:eyes_meet)
+    "Liv has the waltz on her mind." => past.saw(:dance) or past.saw(:bedside_dance)
+    "Liv is in the south." => has_left and (past.saw(:never_asks) or not past.saw(:liv_returns))
+    "Liv is back, and waiting." => past.saw(:liv_returns)
+      and [Event.engaged, :liv_proposes, :never_asks].all(event => not past.saw(event))
+    "Liv and he are engaged." =>
+      (past.saw(:engaged) or past.saw(:liv_proposes)) and not past.saw(:wedding)
+    "Liv married the dentist." => past.saw(:marries_the_dentist)
+    "Liv married him, and stayed." => past.saw(:wedding) and not past.saw(:liv_leaves)
+    "Liv married him, and left." => past.saw(:liv_leaves)
+    "Liv was worth the wait." => past.saw(:late_love)
+    "The spruce has lost its top." =>
+      past.saw(:spruce_snaps) and not past.saw(:spruce_heals) and not past.saw(:spruce_forks)
+    "The spruce is a stump." => past.saw(:spruce_felled)
+    "The spruce outlived them all." => are_both_dead and not past.saw(:spruce_felled)
+    "The spruce's child outlived them all." => are_both_dead and past.saw(:seedling_rises)
+    _ if line.starts_with("The spruce's child is ") =>
+      past.saw(:seedling_rises) and not past.saw(:spruce_falls)
+    _ if line.starts_with("The spruce is ") or line.starts_with("The spruce has grown ") => {
+      not past.saw(:spruce_felled) and not past.saw(:spruce_falls)
+    }
+    _ if line.starts_with("Arvid is still in the air") => past.is_airborne()
+    _ if line.starts_with("Arvid fell") or line.starts_with("Arvid landed") => {
+      line.contains("fell") == past.has_fallen() and line.contains("He is") == past.is_alive()
+    }
+    else => panic("nothing says what \"{line}\" means")
+  }
+}
+
+test "wherever a life is broken off, the epilogue is true of it" (seed: u16) {
+  choices = some_choices(seed)
+  for event in Event.all {
+    world = lived(choices, event.at)
+    for line in [of_arvid(world), of_liv(world.past), of_the_spruce(world)] {
+      expect is_true(line, world.past)
+    }
+  }
 }
