@@ -53,17 +53,16 @@ fn of_liv(past: Past) -> Text {
 }
 
 fn of_the_spruce(world: World) -> Text {
-  height = spruce_nanometers(world)
-  if world.past.saw(:spruce_falls) { return "The spruce outlived them all." }
+  (height, past) = (spruce_nanometers(world), world.past)
+  tree = if past.saw(:seedling_rises) { "The spruce's child" } else { "The spruce" }
+  if past.saw(:spruce_falls) { return "{tree} outlived them all." }
   if height == 0 { return "The spruce is a stump." }
-  if world.past.saw(:seedling_rises) { return "The spruce's child is {spell_length(height)} tall." }
-  if world.now >= year { return "The spruce is {spell_length(height)} tall." }
-  grown = height - spruce_nanometers(World())
-  if grown < 0 {
-    "The spruce has lost its top."
-  } else {
-    "The spruce has grown {spell_length(grown)}."
+  if world.now >= year or past.saw(:spruce_heals) or past.saw(:spruce_forks) {
+    return "{tree} is {spell_length(height)} tall."
   }
+
+  if past.saw(:spruce_snaps) { return "The spruce has lost its top." }
+  "The spruce has grown {spell_length(height - spruce_nanometers(World()))}."
 }
 
 fn tally(story: Story) -> Text {
