@@ -138,3 +138,16 @@ test "every event has a picture that can be drawn to the end" {
     expect color(tab, 478.5, 200) == ink
   }
 }
+
+const wood = TestColor { r: 181, g: 116, b: 63, a: 255 }
+
+test "Arvid's last look isn't from a ramp that fell down eleven years before" {
+  tab = open_tab("/")
+  show(
+    tab,
+    "{20 * year}-mend_ramp.{20 * year}-see_doctor.{20 * year}-climb_again.{5 * year}.{2 * year}",
+  )
+  expect on_stage(tab) == event_caption(:last_look) and color(tab, 100, 289) == wood
+  show(tab, "{20 * year}.{20 * year}-see_doctor.{20 * year}-climb_again.{5 * year}.{2 * year}")
+  expect on_stage(tab) == event_caption(:last_look) and color(tab, 100, 289) != wood
+}
