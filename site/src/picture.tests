@@ -15,6 +15,8 @@ const white = TestColor { r: 255, g: 250, b: 240, a: 255 }
 const gold = TestColor { r: 242, g: 185, b: 63, a: 255 }
 const grass = TestColor { r: 169, g: 193, b: 108, a: 255 }
 const blue = TestColor { r: 60, g: 98, b: 145, a: 255 }
+const wood = TestColor { r: 181, g: 116, b: 63, a: 255 }
+const red = TestColor { r: 217, g: 72, b: 47, a: 255 }
 const pine = TestColor { r: 47, g: 107, b: 90, a: 255 }
 
 // The color at a point of the stage, in the picture's own units.
@@ -33,7 +35,7 @@ test "the stage draws the change that its caption tells of" {
   pass(tab, "0.2 seconds")
   expect color(tab, 40, 80) == gold  // Liv's background.
   pass(tab, "a blink")
-  expect color(tab, 352, 196) == TestColor { r: 217, g: 72, b: 47, a: 255 }  // The heart.
+  expect color(tab, 352, 196) == red  // The heart.
 }
 
 test "a balloon is drawn for a choice, and rubbed out when it's taken back" {
@@ -104,10 +106,9 @@ fn jump_to(edit story: Story, time: Int) {
   }
 }
 
-// A story whose latest panel shows an event.
-fn story_of(event: Event) -> Story {
+// A story that makes some choices, and whose latest panel shows an event.
+fn story_of(event: Event, choices: [Choice]) -> Story {
   var story = Story()
-  choices = way_to(event)
   for choice in choices {
     // The last choice is left until a single gap can reach the event, to save a panel.
     latest = if choice == choices.last() {
@@ -131,15 +132,13 @@ test "every event has a picture that can be drawn to the end" {
 
   tab = open_tab("/")
   for event in Event.all {
-    show(tab, script.write(story_of(event)))
+    show(tab, script.write(story_of(event, way_to(event))))
     expect on_stage(tab) == event_caption(event)
 
     // The border is the last thing that's drawn.
     expect color(tab, 478.5, 200) == ink
   }
 }
-
-const wood = TestColor { r: 181, g: 116, b: 63, a: 255 }
 
 test "Arvid's last look isn't from a ramp that fell down eleven years before" {
   tab = open_tab("/")
@@ -150,4 +149,31 @@ test "Arvid's last look isn't from a ramp that fell down eleven years before" {
   expect on_stage(tab) == event_caption(:last_look) and color(tab, 100, 289) == wood
   show(tab, "{20 * year}.{20 * year}-see_doctor.{20 * year}-climb_again.{5 * year}.{2 * year}")
   expect on_stage(tab) == event_caption(:last_look) and color(tab, 100, 289) != wood
+}
+
+// The ramp is always at the left of a picture. It's bare wood, or red once it's been rebuilt.
+fn shows_a_ramp(tab: BrowserTab) -> Bool {
+  for y in [190.0, 289.0] {
+    for x in 0..60 {
+      if [wood, red].has(color(tab, F64(x), y)) { return true }
+    }
+  }
+
+  false
+}
+
+test "after year 56, a picture of the hill has the ramp standing just if it was mended" {
+  set_time_limit(2m)
+
+  tab = open_tab("/")
+  for event in Event.all {
+    if event.thread is not :flight | :hill { continue }
+    if not (Event.ramp_falls.at < event.at < Event.forest.at) { continue }
+    for is_mended in [true, false] {
+      repairs: List<Choice> = if is_mended { [:mend_ramp] } else { [] }
+      show(tab, script.write(story_of(event, repairs + way_to(event))))
+      expect on_stage(tab) == event_caption(event)
+      expect shows_a_ramp(tab) == is_mended
+    }
+  }
 }
