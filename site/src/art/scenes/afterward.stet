@@ -69,12 +69,19 @@ pub fn arvids_grave(pen: Pen, world: World) {
   if world.past.saw(:forgotten) { pen.at(206, 124, scale: 1.2, () => crow(pen, false)) }
 }
 
+// He stands on the ramp, or beside what's left of it.
 pub fn last_look(pen: Pen, world: World) {
   sky(pen, world, 330)
   pen.dot(350, 250, 70, gold)
   mountains(pen, world, 350)
-  pen.tube("M30 290 V365 M170 290 V365 M30 300 L170 365 M10 284 V200 M-5 214 H70 V284", 8, wood)
-  pen.box(-5, 282, 220, 14, wood)
+  if world.past.saw(:ramp_falls) {
+    pen.tube("M22 284 l6 -70 M62 284 l34 -40 M4 246 L104 282", 8, gray)
+    pen.shape("M-5 278 H190 Q250 284 300 365 H-5 Z", snow)
+  } else {
+    pen.tube("M30 290 V365 M170 290 V365 M30 300 L170 365 M10 284 V200 M-5 214 H70 V284", 8, wood)
+    pen.box(-5, 282, 220, 14, wood)
+  }
+
   pen.at(
     160,
     282,
