@@ -76,3 +76,9 @@ test "a press on a cell of the ruler picks that cell's gap, and Enter lets it pa
   wait(1s)
   expect age(tab) == "1 day"
 }
+
+test "the gap's buttons fit the narrowest phone" {
+  tab = open_tab("/")
+  tab.resize(320, 640)
+  expect not tab.overflows_horizontally(css("html"))
+}
