@@ -82,3 +82,15 @@ test "the gap's buttons fit the narrowest phone" {
   tab.resize(320, 640)
   expect not tab.overflows_horizontally(css("html"))
 }
+
+test "the page fits any window, whichever gap is picked" {
+  set_time_limit(2m)
+
+  tab = open_tab("/")
+  tab.resize(each(280, 320, 481, 861), 800)
+  pass(tab, "a blink")
+  for rung in 0..31 {
+    tab.type("Gap", "{rung}")
+    expect not tab.overflows_horizontally(css("html"))
+  }
+}
