@@ -49,6 +49,7 @@ input::-webkit-slider-thumb { width: 12px; height: 180px }
 input::-moz-range-thumb { width: 12px; height: 180px }
 
 .go { display: grid; grid-template-columns: 46px 1fr 46px; gap: 10px }
+.go .primary { white-space: normal }
 .go button:not(.primary) { padding: 0; font-size: 22px }
 
 .outlook { display: grid; grid-template-columns: auto 1fr; gap: 8px 12px; align-items: baseline; margin: 4px 0 0; font-size: 14px }
