@@ -94,3 +94,18 @@ test "the page fits any window, whichever gap is picked" {
     expect not tab.overflows_horizontally(css("html"))
   }
 }
+
+// Presses the ruler so many cells from its start, and returns the position of the gap that's
+// picked.
+fn press_at(tab: BrowserTab, cells: F64) -> Text {
+  tab.point_at(css(".lanes"), cells * tab.bounding_box(css(".lanes")).width / 31.0, 30.0)
+  tab.pointer_down()
+  tab.pointer_up()
+  tab.value("Gap")
+}
+
+test "in a tablet's window, a press inside the ruler's first cell picks a blink" {
+  tab = open_tab("/")
+  tab.resize(850, 1400)
+  expect press_at(tab, 0.8) == "0"
+}
