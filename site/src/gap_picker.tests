@@ -109,3 +109,12 @@ test "in a tablet's window, a press inside the ruler's first cell picks a blink"
   tab.resize(850, 1400)
   expect press_at(tab, 0.8) == "0"
 }
+
+test "a press near either edge of any cell picks that cell's gap, at any width" {
+  set_time_limit(2m)
+
+  tab = open_tab("/")
+  tab.resize(each(320, 850, 1280), 1400)
+  edge = each(0.2, 0.8)
+  for rung in 0..31 { expect press_at(tab, F64(rung) + edge) == "{rung}" }
+}
