@@ -28,10 +28,15 @@ pub spec fn is_resolved(before: Past, after: Past, start: Int, end: Int) -> Bool
   }
 }
 
-// The strap can still be saved after its second slip, and a waltz can be hummed at any time. So a
+// The strap can still be saved after its second slip, and a waltz can be hummed at any time. So the
 // choice that bears on one of these is still on offer after it.
 pub spec fn is_exception(event: Event) -> Bool {
-  event is :strap_caught | :strap_frays | :waltz_returns
+  may_outlast(:reach_for_strap, event) or may_outlast(:hum, event)
+}
+
+spec fn may_outlast(choice: Choice, event: Event) -> Bool {
+  (choice == :reach_for_strap and event is :strap_caught | :strap_frays)
+    or (choice == :hum and event == :waltz_returns)
 }
 
 // Whether all that was due by now has gone just as the choices say, however late they were made.
@@ -74,7 +79,7 @@ pub proof fn a_choice_closes_before_what_it_decides(
   event: Event,
 ) {
   require chosen.happened == past.happened and chosen.chosen == past.chosen + [choice]
-  require event.at < choice.closes and not is_exception(event)
+  require event.at < choice.closes and not may_outlast(choice, event)
   claim chosen.leads_to(event) == past.leads_to(event)
 }
 
