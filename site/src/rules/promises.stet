@@ -70,6 +70,14 @@ fn is_made_after_his_death(choice: Choice) -> Bool {
 
 pub proof fn a_choice_suits_its_moment(world: World, choice: Choice) {
   require world.offers(choice)
+
+  // These name the events, so that they don't rest on what plot.stet calls airborne and alive.
+  spec is_down = any way in [Event.lands, :sets_the_record, :tumbles, :crashes] {
+    world.past.saw(way)
+  }
+
+  spec is_dead = world.past.saw(:heart_stops) or world.past.saw(:dies_old)
+  claim world.past.is_airborne() != is_down and world.past.is_alive() != is_dead
   claim if choice != :hum { world.past.is_airborne() == is_made_in_the_air(choice) }
   claim if choice != :hum { world.past.is_alive() != is_made_after_his_death(choice) }
   claim if choice == :grin { not world.past.saw(:flashbulb) }
