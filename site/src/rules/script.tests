@@ -1,4 +1,4 @@
-import ./clock { gaps }
+import ./clock { day, gaps, hour, minute, second, year }
 import ./events { Event }
 
 expect write(Story()) == "" and replay("") == Story()
@@ -86,4 +86,51 @@ test "a saved strip of 240 years still reads the same" {
     :marries_the_dentist, :liv_comes_home, :heart_stops, :liv_dies, :snow_fails, :forgotten,
     :meadow, :spruce_falls, :nurse_log, :lynx, :snow_returns, :child_flies,
   ]
+}
+
+// When each choice has been on offer to readers. Their strips may make it at any of those times,
+// and wouldn't replay if it were taken off offer then. So a row here may widen, but mustn't narrow.
+table published(choice: Choice) -> (Int, Int) {
+  :reach_for_strap  => (100, 2200)
+  :grin             => (100, 500)
+  :find_liv         => (200, 1200)
+  :taste_snow       => (400, 700)
+  :lean             => (700, 1600)
+  :memorize_view    => (1100, 3500)
+  :shout            => (1200, 2200)
+  :steer_wide       => (2200, 3500)
+  :find_buckle      => (4 * second, 15 * minute)
+  :splint_spruce    => (4 * second, 30 * minute)
+  :ask_to_dance     => (4 * second, 3 * hour)
+  :talk_to_reporter => (10 * second, 30 * minute)
+  :long_way_home    => (6 * hour, 11 * hour)
+  :see_her_off      => (11 * hour, 7 * day)
+  :bend_the_knee    => (day, 200 * day)
+  :post_letter      => (7 * day, 120 * day)
+  :sign             => (30 * day, 300 * day)
+  :train_late       => (300 * day, 4 * year)
+  :propose          => (year + 100 * day, 3 * year)
+  :feed_stray       => (4 * year, 11 * year + 230 * day)
+  :listen           => (7 * year, 17 * year + 230 * day)
+  :coach_tove       => (13 * year, 24 * year)
+  :check_straps     => (15 * year, 24 * year)
+  :mend_ramp        => (18 * year, 28 * year + 130 * day)
+  :speak_for_spruce => (20 * year, 32 * year + 300 * day)
+  :plant_cone       => (32 * year + 300 * day, 46 * year)
+  :knock            => (36 * year + 100 * day, 43 * year + 130 * day)
+  :see_doctor       => (40 * year, 50 * year)
+  :climb_again      => (55 * year, 67 * year)
+  :leave_coffee     => (50 * year, 92 * year + 230 * day)
+  :tell_story       => (50 * year, 105 * year)
+  :scatter_cones    => (85 * year, 125 * year + 130 * day)
+  :dig              => (110 * year, 165 * year + 130 * day)
+  :save_plank       => (150 * year + 230 * day, 172 * year + 130 * day)
+  :pack_snow        => (205 * year, 231 * year)
+  :hum              => (100, 241 * year)
+}
+
+test "a choice is still open at every time when a saved strip could have made it" {
+  choice = each(Choice.all)
+  (opens, closes) = published(choice)
+  expect choice.opens <= opens and closes <= choice.closes
 }
