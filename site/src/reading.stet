@@ -48,7 +48,7 @@ fn copy_link(story: Story) {
     toasts.show("The link is copied.")
   } else {
     toasts.show(
-      "This browser wouldn't copy it. The strip's link is under \"Your finished strips\".",
+      "This browser wouldn't copy it. The link is in the address bar, or under \"Your finished strips\".",
       kind: :error,
     )
   }
