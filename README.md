@@ -22,7 +22,7 @@ It's written in Stet, whose pages are experimental. It has been tried only in Ch
 
 ## The rules, and how each is checked
 
-These are **proved,** for every story that can be made, in site/src/rules:
+These are **proved,** for every story that can be made, in site/src/rules and app.stet:
 
 - Time only moves forward. Each panel is from a blink to twenty years later than the one before, and
   no move changes an earlier panel or undoes anything that has happened.
@@ -43,28 +43,35 @@ These are **proved,** for every story that can be made, in site/src/rules:
   "smaller thing" outweighs one on top. That there are three on top is only tested.
 - There are at most twelve panels after the first, and the rules never refuse a gap while one is
   left.
-- Every panel after the first has a choice on offer. It has at most one made, which was on offer
-  there, and a gap makes none for you. The forecast for a gap has just the choices that will be on
-  offer after it, apart from humming.
+- Every panel after the first has a choice on offer, though it may be only humming. It has at most
+  one made, which was on offer there, and a gap makes none for you. The forecast for a gap has just
+  the choices that will be on offer after it, apart from humming. That the other choices are offered
+  when they should be is only tested.
 - A choice is never offered once an event that it decides is past. There are two exceptions: the
   strap can still be saved after its second slip, and the waltz can be hummed at any time. Nobody is
   offered a choice that's made in the air once he has landed, or one of Arvid's own once he has
   died.
 - Every story reads back as itself from the text that's saved or put in a link. Writing that text,
   reading any text at all, and letting a gap pass can't panic.
+- The page never saves over a story with one that lacks any of its panels, unless it has just shelved
+  that same story or the reader has agreed to lose it. That shelving really saves the strip, and
+  what the question says, are only tested.
 
-**Where the proofs stop.** They end at the values that the rules hand to the page. Nothing is proved
-about desk.stet, the browser's storage, the views, the words or the drawing. The other claims are
-about calls that return, and don't rule out a panic elsewhere, as in the drawing.
+**Where the proofs stop.** Apart from the last, they end at the values that the rules hand to the
+page. Nothing else is proved about desk.stet, and nothing about the browser's storage, the views,
+the words or the drawing. The other claims are about calls that return, and don't rule out a panic
+elsewhere, as in the drawing.
 
 These are **only tested:**
 
 - The lesser threads, such as the buckle and the hill, end in just one way. Every event can happen,
   every choice can make a difference, and each brings about the event that it's made for.
 - The page shows what the rules give it: the age, the panel, the choices, the ruler and the list.
-- The ruler's dots and its "Too late to", the figures in the captions, the title and the epilogue.
-- Saving, the shelf, links, two tabs at once, a double click, and fitting a phone. Four saved
-  strips, which between them make every choice, have to go on reading the same.
+- The ruler's dots and its "Too late to", the figures in the captions, the title and the epilogue,
+  whose lines are held to the events of lives that are drawn at random.
+- Saving, full or damaged storage, the shelf, links, two tabs at once, a double click, a held key,
+  and fitting a phone. Four saved strips, which between them make every choice, have to go on
+  reading the same, and no choice's time on offer may narrow.
 - The drawing. Every event's picture is drawn to the end without an error, and a few are checked by
   their pixels. For one strip, the saved picture is compared with the page, panel by panel, at a
   grid of points. Its lettering, whether a picture suits its caption, and the look of the slide
@@ -72,7 +79,8 @@ These are **only tested:**
 
 One rule is **checked as the page runs,** at each save: a tab saves only over the story that it was
 showing. If another tab has moved on unheard, the move is dropped, and the tab catches up. Browsers
-have no lock for this, so of two moves within a few milliseconds, one could still be lost.
+have no lock for this, so of two moves within a few milliseconds, one could still be lost. A
+browser that's killed can also lose its last minute of saves.
 
 ## What the brief left open
 
@@ -81,8 +89,11 @@ have no lock for this, so of two moves within a few milliseconds, one could stil
 - Everything that can happen has a fixed time, and the choices decide which things do.
 - Of two changes with the same weight, the earlier is shown.
 - A strip always has all thirteen panels. There's no undo, though you can start over.
-- A saved story that has been damaged gives way to a new one, and a damaged strip is left off the
-  shelf.
+- A saved story that can't be read gives way to a new one, and a damaged strip is left off the shelf.
+  The page says so, and the text stays in the browser's storage, but nothing offers to mend it.
+- If the browser won't keep a finished strip, the page asks before it starts another.
+- Humming counts once, and only before year 195. The last panel's choice changes only its balloon
+  and the tally.
 - Twelve long gaps come to 240 years, so after Arvid's death the choices fall to whoever is there.
 
 ## Where things are

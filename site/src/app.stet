@@ -17,6 +17,7 @@ claim before desk.save(seen, next) {
     or desk.agrees_to_lose(seen) returned true
 }
 
+// Nothing writes to storage by another way.
 claim never uses Storage.set except [desk.save, desk.shelve]
 
 // A link can carry a finished strip. Reading it leaves the reader's own story as it was.

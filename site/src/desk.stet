@@ -42,8 +42,8 @@ pub live gap = gaps[@rung]
 
 pub fn set_rung(rung: Int) { @rung = rung.clamp(0, gaps.size - 1) }
 
-// A tab that was asleep may not have heard of another's moves. Then this saves nothing, and the tab
-// catches up, since its move was meant for a panel that's no longer the latest.
+// Saves `next` only in place of `seen`. If another tab has moved on, as it may have while this one
+// was asleep or asking a question, the move is dropped, and this tab catches up.
 pub fn save(seen: Story, next: Story) {
   (seen_script, next_script) = (script.write(seen), script.write(next))
   @saved_story.change(saved => if saved == seen_script { saved = next_script })
