@@ -7,6 +7,7 @@ strip is about one second. Spend them on decades and it outlasts him.
 1. **Pick a gap** on the ruler, from a blink to twenty years. It has a lane for each thing that's
    under way: the flight, the boot strap, Liv, Arvid himself, the hill and the spruce. A bar is a
    chance to act, and a dot is something that happens. Drag it, or use the arrow keys and Enter.
+   Or **aim at a moment** in "Coming up", which picks the exact gap for you.
 2. **Let the time pass.** The new panel shows the biggest thing that changed. If you missed it by a
    long way, you get a snapshot of it, over the valley as it is now. The rest is listed underneath.
 3. **Make one small choice,** or let it be. You can change your mind until you move on.
@@ -19,6 +20,26 @@ It's written in Stet, whose pages are experimental. It has been tried only in Ch
     stet run --watch    # serves it at http://127.0.0.1:8080, and needs Node 22.15 or later
     stet test           # the page tests need Chromium
     stet prove
+
+## Aiming
+
+"Coming up" looks from a blink to twenty years ahead, counting the choice that's selected in the
+current panel and no further ones. There's no list once the panels are spent.
+
+- An event is listed, with the gap that ends exactly at it, just if that gap's panel would show it.
+  Its name doesn't tell how it goes, so events in the same lane at the same instant share one.
+- Each choice but humming is listed once, with the shortest gap after which it's on offer, if any.
+- Entries are in order of time. At one instant the event is first, and then come the choices in
+  their usual order.
+- Pressing an entry aims at it, and spends nothing. The ruler marks its gap, and the main button,
+  Enter on the ruler, "In time to" and "Too late to" all go by that gap.
+- Moving the ruler, − and +, a new panel, starting over and a reload each drop the aim, and the
+  ruler's own gap applies again. After a change of choice, the aim stays only if an entry with the
+  same name and gap is still listed. Another tab's moves count too.
+
+A gap under a minute, or a whole number of its largest unit, is written exactly. Any other is "about"
+the nearest whole number of that unit, with halves going up. The age is always exact, and so is the
+list of gaps under a strip. A gap that's aimed at has its exact length under the main button.
 
 ## The rules, and how each is checked
 
