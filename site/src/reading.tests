@@ -1,6 +1,6 @@
 import test_tabs { BrowserTab, TestColor, becomes_true, css, open_tab }
 import ./bitmap { Bitmap, read_png }
-import ./rules/clock { gaps }
+import ./rules/clock { day, gaps, year }
 
 with test_tabs
 
@@ -99,4 +99,33 @@ test "the saved picture has the title, each panel as it is on the page, and the 
     expect cells[place].across.start - edge > gutter
     gutter = cells[place].across.start - edge
   }
+}
+
+// How far down its gutter the lettering between two cells runs.
+fn lettering_length(poster: Bitmap, left: Cell, right: Cell) -> Int {
+  var rows = List<Int>()
+  for y in right.down.start..right.down.start + right.down.size {
+    for x in left.across.start + left.across.size + 4..right.across.start - 4 {
+      if poster.color(x, y) != paper { rows.push(y) }
+    }
+  }
+
+  (rows.max() else panic("the gutter is bare")) - (rows.min() else 0)
+}
+
+test "the saved picture rounds an uneven gap as the page does" {
+  set_time_limit(3m)
+
+  // Spelled out, the first of the long gaps would take several times the room of the second.
+  moves = "{3 * year + 130 * day - 3500}.100.{3 * year + day}.{3 * year}"
+  tab = open_tab("/?strip={moves}.{"100.".repeat(8)}end")
+  tab.click("Save as a picture")
+  expect becomes_true(30s, () => tab.downloads().size == 1)
+  poster = read_png(tab.downloads()[0].body)
+  cells = cells_of(poster)
+  lengths = [2, 4, 5].map(place => lettering_length(poster, cells[place - 1], cells[place]))
+
+  // They say "about 3 years" twice, and then "3 years".
+  expect (lengths[0] - lengths[1]).abs() <= 2
+  expect 3 * lengths[2] < 2 * lengths[0] < 5 * lengths[2]
 }

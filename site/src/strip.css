@@ -6,13 +6,15 @@ li { --gutter: calc(24px + 62px * var(--share, 0)); display: flex; flex: 0 1 cal
 li :global(.picture) { flex: 1; min-width: 0; align-self: start }
 .so-far li:first-child { --gutter: 0px }
 
+/* Words that are longer than the panel is high go on a second line, and don't stretch the row. */
 .gutter {
   display: grid;
+  contain: size;
   flex: 0 0 var(--gutter);
   place-items: center;
   color: var(--red);
   font: italic 700 calc(13px + 10px * var(--share)) / 1 var(--font-serif);
-  white-space: nowrap;
+  text-align: center;
   writing-mode: vertical-rl;
 }
 
@@ -26,6 +28,12 @@ li :global(.picture) { flex: 1; min-width: 0; align-self: start }
 .title-card h2 { outline: 0; font: 900 38px / 1 var(--font-sans); letter-spacing: -0.02em; text-transform: uppercase }
 .end-card .card-face { background: var(--ink); color: var(--snow) }
 .end-card h3 { color: var(--cream); font: italic 700 28px var(--font-serif) }
+
+.exact-gaps { margin: 16px 0 0; padding: 0; border: 0; font: italic 15px / 1.4 var(--font-serif) }
+summary { width: fit-content; padding: 4px 0; color: var(--soft-ink); font-weight: 400; cursor: pointer }
+dl { display: grid; grid-template-columns: auto 1fr; gap: 2px 14px; margin: 4px 0 0 }
+dt { color: var(--soft-ink); font: inherit }
+dd { margin: 0 }
 
 /* On a phone the strip is read downward, and a longer gap takes longer to scroll past. */
 @media (max-width: 720px) {

@@ -8,6 +8,7 @@ pub view StripSoFar(story: Story, children: view()) {
   <section class="so-far">
     <header><h2>"Your strip so far"</h2> children()</header>
     <ol class="strip"><Panels story={story} sharpness={1.0}/></ol>
+    <ExactGaps story={story}/>
   </section>
 }
 
@@ -28,6 +29,7 @@ pub view FinishedStrip(story: Story) {
       </div>
     </li>
   </ol>
+  <ExactGaps story={story}/>
 }
 
 view Panels(story: Story, sharpness: F64) {
@@ -39,4 +41,17 @@ view Panels(story: Story, sharpness: F64) {
       <Picture story={story} index={index} sharpness={sharpness}/>
     </li>
   }
+}
+
+// A gutter has room only for a gap's rough length.
+view ExactGaps(story: Story) {
+  <details class="exact-gaps">
+    <summary>"The gaps, exactly"</summary>
+    <dl>
+      for index in 1..story.panels.size {
+        <dt>"Panel {index} to {index + 1}"</dt>
+        <dd>{exactly(story.panels[index].gap)}</dd>
+      }
+    </dl>
+  </details>
 }

@@ -1,5 +1,6 @@
-import test_tabs { css, open_tab }
+import test_tabs { css, open_blank_tab, open_tab }
 import ./reader { age, finish_strip, pass }
+import ./rules/clock { day, hour, minute, year }
 
 with test_tabs
 
@@ -49,4 +50,44 @@ test "a strip fits a phone, both on the way and at the end" {
 
   finish_strip(tab)
   expect tab.is_visible("The Long Way Down") and not tab.overflows_horizontally(css("html"))
+}
+
+test "a gutter rounds an uneven gap, whose exact length is a key or a tap away" {
+  moves = "59900.{59 * minute + 56_500}.{90 * minute}.{200 * day}"
+  is_finished = each(false, true)
+  tab = open_blank_tab()
+  tab.store(:local, "story", "\"{moves}\"")
+  tab.visit(if is_finished { "/?strip={moves}.{"100.".repeat(8)}end" } else { "/" })
+  expect tab.texts(css(".strip .gutter:not(:empty)"))[..4]
+    == ["59.9 seconds", "about 1 hour", "about 2 hours", "200 days"]
+  expect tab.texts(css(".exact-gaps dd")) == []
+  if each(false, true) {
+    tab.tap("The gaps, exactly")
+  } else {
+    tab.press_in("The gaps, exactly", "enter")
+  }
+
+  expect tab.texts(css(".exact-gaps dd")).size == if is_finished { 12 } else { 4 }
+  expect tab.texts(css(".exact-gaps dl > *"))[..8] == [
+    "Panel 1 to 2", "59.9 seconds", "Panel 2 to 3", "59 minutes, 56.5 seconds",
+    "Panel 3 to 4", "1 hour, 30 minutes", "Panel 4 to 5", "200 days",
+  ]
+}
+
+test "the longest words for a gap stay inside their gutter, and make no row taller" {
+  set_time_limit(2m)
+
+  longest = [59_900, 58 * minute + 1, 22 * hour + 1, 360 * day + 1, 20 * year - 1, 20 * year]
+  moves = (longest[..] + longest).map(gap => "{gap}").join(".")
+  tab = open_blank_tab()
+  tab.store(:local, "story", "\"{moves}{each("", ".end")}\"")
+  tab.visit("/")
+  for width in [320, 721, 1400] {
+    tab.resize(width, 900)
+    expect not tab.overflows_horizontally(css("html, .strip .gutter"))
+    tallest = tab.bounding_boxes(css(".strip canvas")).map(box => box.height).max() else 0.0
+    for gutter in tab.bounding_boxes(css(".strip .gutter:not(:empty)")) {
+      expect gutter.height <= tallest + 1.0
+    }
+  }
 }

@@ -66,14 +66,22 @@ fn spell_parts(time: Int) -> List<Text> {
 // Says a length of time with nothing left out, as in "20 years, 3 days, 0.1 seconds".
 pub fn exactly(time: Int) -> Text { spell_parts(time).join(", ") }
 
+fn largest_unit(time: Int) -> Int {
+  [year, day, hour, minute].first_where(unit => unit <= time) else blink
+}
+
 // Says a length of time to the nearest of its largest unit, as in "20 years".
 pub fn roughly(time: Int) -> Text {
-  unit = [year, day, hour, minute].first_where(unit => unit <= time) else blink
+  unit = largest_unit(time)
   exactly((time + unit / 2) / unit * unit)
 }
 
+// Whether a gap is short to say, with nothing left out.
+pub fn has_exact_name(gap: Gap) -> Bool { gap < minute or gap % largest_unit(gap) == 0 }
+
 pub fn gap_name(gap: Gap) -> Text {
-  if gap == blink { "a blink" } else { exactly(gap) }
+  if gap == blink { return "a blink" }
+  if has_exact_name(gap) { exactly(gap) } else { "about {roughly(gap)}" }
 }
 
 // Where a gap falls on a logarithmic scale, from 0 for a blink to 1 for twenty years.
