@@ -2,8 +2,10 @@
 import json { Json }
 import storage
 import widgets/dialog
+import ./rules/aim { Aim }
 import ./rules/choices { Choice }
 import ./rules/clock { Gap, gaps, share_of_ruler }
+import ./rules/entries { Entry }
 import ./rules/script
 import ./rules/story { Story }
 
@@ -38,9 +40,24 @@ pub live is_shelf_damaged =
 
 // A position in the list of gaps.
 pub var rung = first_rung
-pub live gap = gaps[@rung]
 
-pub fn set_rung(rung: Int) { @rung = rung.clamp(0, gaps.size - 1) }
+var aim: Aim? = none
+pub live aimed_at = @aim?.entry_in(@story)
+pub live gap = @aimed_at?.gap else gaps[@rung]
+
+pub fn set_rung(rung: Int) {
+  @rung = rung.clamp(0, gaps.size - 1)
+  @aim = none
+}
+
+pub fn aim_at(entry: Entry) { @aim = Aim { story: @story, entry } }
+
+// Whichever tab's move took the aim away, it doesn't come back when that choice is changed again.
+task forget_lost_aim {
+  run while @aim is not none and @aimed_at is none
+
+  @aim = none
+}
 
 // Saves `next` only in place of `seen`. If another tab has moved on, as it may have while this one
 // was asleep or asking a question, the move is dropped, and this tab catches up.
@@ -68,9 +85,11 @@ pub fn slide_time(gap: Gap) -> Duration {
 pub action jump() {
   skip if running
 
-  make_move((edit story) => story.jump(@gap))
+  // The new panel drops any aim, and so changes the gap.
+  passing = @gap
+  make_move((edit story) => story.jump(passing))
   Window.scroll_into_view("stage")
-  await sleep(slide_time(@gap))
+  await sleep(slide_time(passing))
 }
 
 // The Finish button appears where the last gap's button was, so it too waits for the slide.
@@ -107,6 +126,6 @@ pub fn start_again() {
   is_kept = seen.is_finished and shelve(seen)
   if is_kept or await agrees_to_lose(seen) {
     save(seen, Story())
-    @rung = first_rung
+    set_rung(first_rung)
   }
 }

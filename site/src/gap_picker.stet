@@ -4,7 +4,7 @@ import ./rules/changes { news }
 import ./rules/choices { Choice }
 import ./rules/clock { blink, day, gap_name, gaps, hour, minute, second, year }
 import ./rules/events { Thread }
-import ./rules/forecast { Stop, lapsed, stops }
+import ./rules/forecast { Stop, in_time, lapsed, stops }
 
 const landmarks = [
   (blink, "blink"),
@@ -83,7 +83,7 @@ view Outlook() {
   <dl class="outlook">
     <dt>"In time to"</dt>
     <dd class="in-time">
-      <Chances choices={@ahead[desk.rung].chances} otherwise="Hum, and no more"/>
+      <Chances choices={in_time(@world, desk.gap)} otherwise="Hum, and no more"/>
     </dd>
     <dt>"Too late to"</dt>
     <dd class="too-late">

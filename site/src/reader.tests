@@ -10,6 +10,15 @@ pub fn pass(tab: BrowserTab, name: Str) {
   wait(1s)
 }
 
+pub fn entry(name: Str) -> Text { css(".entry .name", text: name) }
+
+// Aims at an entry of "Coming up", and presses the button, which has to name this gap.
+pub fn go_to(tab: BrowserTab, name: Str, gap: Str) {
+  tab.click(entry(name))
+  tab.click("Let {gap} pass")
+  wait(1s)
+}
+
 pub fn on_stage(tab: BrowserTab) -> Text {
   tab.attribute(css("#stage > canvas"), "aria-label") else panic("the stage has no label")
 }

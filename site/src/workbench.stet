@@ -1,5 +1,6 @@
 // The page while a strip is being made.
 import ./choice_picker { ChoicePicker }
+import ./coming_up { ComingUp }
 import ./desk
 import ./gap_picker { GapPicker }
 import ./meanwhile { Meanwhile }
@@ -13,7 +14,12 @@ pub view Workbench() {
       <Meanwhile story={desk.story}/>
       <div class="controls">
         if desk.story.panels.size == 1 { <Welcome/> } else { <ChoicePicker/> }
-        if desk.story.panels_left() > 0 { <GapPicker/> } else { <LastPanel/> }
+        if desk.story.panels_left() > 0 {
+          <ComingUp/>
+          <GapPicker/>
+        } else {
+          <LastPanel/>
+        }
       </div>
     </div>
     if desk.story.panels.size > 1 {

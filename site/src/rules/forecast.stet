@@ -15,26 +15,27 @@ pub fn Stop.has_chance(self, thread: Thread) -> Bool {
 
 pub fn Stop.has_event(self, thread: Thread) -> Bool { @events.any(event => event.thread == thread) }
 
-spec fn promises(stop: Stop, arrival: World) -> Bool {
-  every choice: Choice {
-    stop.chances.has(choice) == (choice != :hum and arrival.offers(choice))
-  }
+spec fn promises(promised: [Choice], arrival: World) -> Bool {
+  every choice: Choice { promised.has(choice) == (choice != :hum and arrival.offers(choice)) }
+}
+
+// What a gap is in time for.
+pub fn in_time(world: World, gap: Gap) -> List<Choice> {
+  claim promises(result, world.after(gap))
+
+  world.after(gap).choices().filter(choice => choice != :hum)
 }
 
 // There's a Stop for each of the gaps on offer.
 pub fn stops(world: World) -> List<Stop> {
   // What it promises is what's on offer on arrival.
   claim result.size == gaps.size
-  claim every rung, stop in result { promises(stop, world.after(gaps[rung])) }
+  claim every rung, stop in result { promises(stop.chances, world.after(gaps[rung])) }
 
   var found = List<Stop>(), earlier = copy world
   for gap in gaps {
     later = world.after(gap)
-    found.push(Stop {
-      chances: later.choices().filter(choice => choice != :hum),
-      events: news(earlier, later),
-    })
-
+    found.push(Stop { chances: in_time(world, gap), events: news(earlier, later) })
     earlier = later
   }
 

@@ -1,0 +1,33 @@
+.coming-up { display: grid; gap: 6px }
+header { display: flex; flex-wrap: wrap; gap: 2px 12px; align-items: baseline; justify-content: space-between }
+header p { color: var(--soft-ink); font-size: 12px }
+.nothing { color: var(--soft-ink); font: italic 15px var(--font-serif) }
+
+/* The box ends halfway through a row, to show that there are more. */
+.entries { --row: 28px; display: block; max-height: calc(6.5 * var(--row) + 4px); overflow-y: auto; border: 2px solid var(--ink); background: var(--snow) }
+
+.entry {
+  display: grid;
+  grid-template-columns: 11px minmax(0, 1fr) 44px 104px;
+  gap: 0 8px;
+  align-items: center;
+  min-height: var(--row);
+  padding: 2px 10px;
+  font-size: 13px;
+  line-height: 1.2;
+  cursor: pointer;
+}
+
+.entry + .entry { border-top: 1px solid #22263b1a }
+.name { font-weight: 400 }
+.thread { justify-self: start; border-bottom: 3px solid var(--thread); font-size: 11px; font-weight: 700 }
+.gap { font-weight: 400; text-align: right }
+
+/* As on the ruler, a choice is a colored square and an event is a dot. */
+input { width: 11px; height: 11px; margin: 0; border: 0; border-radius: 0; outline: 0; appearance: none; background: var(--thread); scroll-margin: var(--row) }
+.event input { border-radius: 50%; background: currentColor; color: inherit }
+.event .name { font: italic 700 16px / 1.1 var(--font-serif) }
+
+.entry:hover { background: var(--cream) }
+.entry:has(:checked) { background: var(--ink); color: var(--snow) }
+.entry:has(:focus-visible) { outline: 3px solid var(--red); outline-offset: -3px }

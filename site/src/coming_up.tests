@@ -1,0 +1,123 @@
+import test_tabs { BrowserTab, css, open_blank_tab, open_tab, wait }
+import ./reader { age, entry, finish_strip, go_to, on_stage, pass }
+import ./rules/clock { year }
+
+with test_tabs
+
+fn open_story(moves: Str) -> BrowserTab {
+  tab = open_blank_tab()
+  tab.store(:local, "story", "\"{moves}\"")
+  tab.visit("/")
+  tab
+}
+
+// Each entry's name, lane and gap.
+fn lines(tab: BrowserTab) -> List<Text> {
+  tab.texts(css(".entry span")).chunks(3).map(parts => parts.join(" | "))
+}
+
+test "the first panel's list has nine events and eighteen choices, and no dance" {
+  tab = open_tab("/")
+  listed = lines(tab)
+  expect listed.size == 27
+  expect tab.texts(css(".entry.event .gap")) == [
+    "a blink", "0.2 seconds", "0.6 seconds", "1 second", "1.6 seconds", "2.2 seconds",
+    "3.5 seconds", "about 1 year", "about 3 years",
+  ]
+  expect listed[..3] == [
+    "A boot strap | Strap | a blink",
+    "Reach for the strap | Strap | a blink",
+    "Grin for the camera | Hill | a blink",
+  ]
+  expect listed.last() == "Replace a rotten plank | Hill | 18 years"
+  expect tab.count(entry("The dance")) == 0
+  expect tab.is_visible("Stopping on the way can bring more within reach.")
+  expect tab.name_of(css(".entry:nth-child(1) input")) == "Event: A boot strap, Strap, a blink"
+  expect tab.name_of(css(".entry:nth-child(3) input"))
+    == "Choice: Grin for the camera, Hill, a blink"
+}
+
+test "aiming spends nothing, and the gap that then passes is kept exactly" {
+  set_time_limit(2m)
+
+  tab = open_tab("/")
+  tab.click(entry("The landing"))
+  expect tab.is_visible("12 panels left") and age(tab) == "0 seconds"
+  tab.click("Let 3.5 seconds pass")
+  wait(1s)
+  expect on_stage(tab) == "He comes down at 70 meters, in several installments. A leg breaks."
+  go_to(tab, "A wedding", "about 3 years")
+  wedding = "Liv marries the dentist. Everyone's smile is perfect."
+  for _ in 0..2 {
+    expect on_stage(tab) == wedding and age(tab) == "3 years, 130 days"
+    expect_the_weddings_gap(tab)
+    tab.reload()
+  }
+
+  for _ in 0..10 { pass(tab, "a blink") }
+  finish_strip(tab)
+  tab.click("Copy a link")
+  link = tab.copied() else panic("nothing was copied")
+  friend = open_tab("/?{link.cut('?').1 else ""}", browser: "friend")
+  expect friend.attribute(css(".finished li:nth-child(4) canvas"), "aria-label") == wedding
+  expect_the_weddings_gap(friend)
+}
+
+fn expect_the_weddings_gap(tab: BrowserTab) {
+  expect tab.texts(css(".strip .gutter:not(:empty)"))[1] == "about 3 years"
+  tab.click("The gaps, exactly")
+  expect tab.texts(css(".exact-gaps dd"))[1]
+    == "3 years, 129 days, 23 hours, 59 minutes, 56.5 seconds"
+}
+
+test "six aimed panels lead to Arvid's own wedding, with no snapshot on the way" {
+  set_time_limit(2m)
+
+  tab = open_tab("/")
+  for (name, gap, choice) in [
+    ("Reach for the strap", "a blink", "Reach for the strap"),
+    ("Find Liv in the crowd", "a blink", "Find Liv in the crowd"),
+    ("Ask Liv to the dance", "3.8 seconds", "Ask Liv to the dance"),
+    ("The dance", "about 6 hours", "Take the long way home"),
+    ("News of Liv", "about 1 year", "Ask her the question"),
+  ] {
+    go_to(tab, name, gap)
+    expect not on_stage(tab).contains("snapshot")
+    tab.click(choice)
+  }
+
+  go_to(tab, "A wedding", "about 2 years")
+  expect on_stage(tab) == "Arvid and Liv are married at midsummer. The band has its waltz ready."
+  expect age(tab) == "3 years, 130 days" and tab.is_visible("6 panels left")
+}
+
+test "the list reaches just twenty years, and doesn't tell what becomes of Arvid's heart" {
+  nearer: List<Text> = [
+    "Men with a saw | Spruce | about 3 years",
+    "Eleven boxes | Liv | about 6 years",
+    "Knock on her door | Liv | about 6 years",
+  ]
+  expect lines(open_story("{20 * year}.{10 * year}"))
+    == nearer + [
+      "Mention the ache to a doctor | Arvid | 10 years",
+      "Arvid's heart | Arvid | 20 years",
+      "Leave coffee at the grave | Liv | 20 years",
+      "Tell a child about the jump | Arvid | 20 years",
+    ]
+  expect lines(open_story("{20 * year}.{10 * year - 100}"))
+    == nearer + ["Mention the ache to a doctor | Arvid | about 10 years"]
+  expect lines(open_story("{20 * year}.{20 * year}-see_doctor"))
+    .has("Arvid's heart | Arvid | 10 years")
+}
+
+test "an empty list says so, and there's none once the panels are spent" {
+  nothing = "Nothing to aim at in the next twenty years."
+  tab = open_story("{"{20 * year}.".repeat(10)}{5 * year}")
+  expect lines(tab) == ["Pack the snow into a ramp | Flight | a blink"]
+  expect not tab.is_visible(nothing)
+  tab.click("Pack the snow into a ramp")
+  expect lines(tab) == [] and tab.is_visible(nothing) and tab.is_visible("Coming up")
+  pass(tab, "20 years")
+  expect tab.is_visible("0 panels left")
+  expect not tab.is_visible(nothing) and not tab.is_visible("Coming up")
+}
