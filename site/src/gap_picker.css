@@ -29,11 +29,16 @@ header { display: flex; flex-wrap: wrap; gap: 2px 12px; align-items: baseline; j
 .ticks i:has(span) { background-size: 2px 8px }
 .ticks span { color: var(--soft-ink); font-size: 11px; font-style: normal; white-space: nowrap }
 
-.skipped, .cursor { position: absolute; top: 0; height: calc(6 * var(--lane-height)); transition: width 90ms, left 90ms }
+.skipped, .cursor, .aim { position: absolute; top: 0; height: calc(6 * var(--lane-height)); transition: width 90ms, left 90ms }
 .skipped { left: 0; width: calc(var(--cell) * var(--rung)); background: repeating-linear-gradient(-45deg, #fffaf099 0 4px, #22263b26 4px 5px) }
 .cursor { left: calc(var(--cell) * var(--rung) - 2px); width: calc(var(--cell) + 4px); border: 2px solid var(--ink) }
 
-.cursor::before {
+/* An aim is a line that may fall between two ticks. The cursor fades, and waits where it was. */
+.aim { left: calc(var(--cell) * (var(--reach) + 0.5) - 1.5px); width: 3px; background: var(--red); box-shadow: 0 0 0 1px var(--snow) }
+.aimed .skipped { width: calc(var(--cell) * (var(--reach) + 0.5)) }
+.aimed .cursor { border: 1px dashed var(--soft-ink) }
+
+.ruler:not(.aimed) .cursor::before, .aim::before {
   position: absolute;
   top: -16px;
   left: calc(50% - 11px);

@@ -2,7 +2,9 @@
 import ./desk
 import ./rules/changes { news }
 import ./rules/choices { Choice }
-import ./rules/clock { blink, day, gap_name, gaps, hour, minute, second, year }
+import ./rules/clock {
+  blink, day, exactly, gap_name, gaps, has_exact_name, hour, minute, rung_of, second, year,
+}
 import ./rules/events { Thread }
 import ./rules/forecast { Stop, in_time, lapsed, stops }
 
@@ -40,7 +42,13 @@ pub view GapPicker() {
 
 // The slider is stretched unseen over the lanes, so they can be dragged along or moved with keys.
 view Ruler() {
-  <div class="ruler" style.--rungs={gaps.size} style.--rung={desk.rung}>
+  <div
+    class="ruler"
+    style.--rungs={gaps.size}
+    style.--rung={desk.rung}
+    style.--reach={rung_of(desk.gap)}
+    class.aimed={desk.aimed_at is not none}
+  >
     <div class="lane-names" aria-hidden="true">
       for thread in Thread.all { <span>{thread.label}</span> }
     </div>
@@ -65,6 +73,9 @@ view Ruler() {
       </div>
       <div class="skipped"></div>
       <div class="cursor"></div>
+      if desk.aimed_at is not none { <div class="aim"></div> }
+      // A press on the cell that the slider is already at has no input event, but drops the aim
+      // too.
       <input
         type="range"
         aria-label="Gap"
@@ -73,6 +84,7 @@ view Ruler() {
         max={gaps.size - 1}
         value={desk.rung}
         on.input={desk.set_rung(value)}
+        on.click={desk.set_rung(desk.rung)}
         on.keydown.enter={if not event.repeat { desk.jump() }}
       />
     </div>
@@ -81,6 +93,10 @@ view Ruler() {
 
 view Outlook() {
   <dl class="outlook">
+    if not has_exact_name(desk.gap) {
+      <dt>"Exactly"</dt>
+      <dd class="exact">{exactly(desk.gap)}</dd>
+    }
     <dt>"In time to"</dt>
     <dd class="in-time">
       <Chances choices={in_time(@world, desk.gap)} otherwise="Hum, and no more"/>

@@ -1,5 +1,5 @@
 import test_tabs { BrowserTab, css, open_tab, wait }
-import ./reader { age, pass }
+import ./reader { age, entry, pass }
 
 with test_tabs
 
@@ -117,4 +117,64 @@ test "a press near either edge of any cell picks that cell's gap, at any width" 
   tab.resize(each(320, 850, 1280), 1400)
   edge = each(0.2, 0.8)
   for rung in 0..31 { expect press_at(tab, F64(rung) + edge) == "{rung}" }
+}
+
+test "the outlook speaks of the very gap that's aimed at, and not of the nearest on the ruler" {
+  tab = open_tab("/")
+  tab.click(entry("Memorize the view"))
+  expect tab.attribute("Gap", "aria-valuetext") == "1.1 seconds"
+  promised = tab.texts(css(".in-time > *"))
+  expect promised == [
+    "Reach for the strap",
+    "Find Liv in the crowd",
+    "Lean out over the tips",
+    "Memorize the view",
+  ]
+  expect tab.texts(css(".too-late > *")) == ["Grin for the camera", "Stick out your tongue"]
+  tab.click(entry("Shout something"))
+  expect tab.texts(css(".too-late > *"))
+    == ["Grin for the camera", "Find Liv in the crowd", "Stick out your tongue"]
+  tab.click(entry("Memorize the view"))
+  tab.press_in("Gap", "enter")
+  wait(1s)
+  expect age(tab) == "1.1 seconds"
+  expect tab.texts(css(".choice")) == promised + ["Hum the old waltz", "Let it be"]
+}
+
+test "a gap that the button rounds is spelled out underneath" {
+  tab = open_tab("/")
+  pass(tab, "a blink")
+  expect tab.count(css(".exact")) == 0
+  tab.click(entry("A wedding"))
+  expect tab.is_visible("Let about 3 years pass")
+  expect tab.texts(css(".exact")) == ["3 years, 129 days, 23 hours, 59 minutes, 59.9 seconds"]
+}
+
+test "the ruler marks an aim where it falls among the ticks" {
+  set_time_limit(2m)
+
+  tab = open_tab("/")
+  tab.resize(each(320, 1400), 900)
+  expect tab.count(css(".aim")) == 0
+
+  // These are at a blink, 1 second, 3.5 seconds and 18 years.
+  for (name, rung) in [
+    ("A boot strap", 0.0),
+    ("The top of the arc", 4.0),
+    ("The landing", 6.25),
+    ("Replace a rotten plank", 29.6),
+  ] {
+    tab.click(entry(name))
+    wait(200ms)
+    (mark, lanes) = (tab.bounding_box(css(".aim")), tab.bounding_box(css(".lanes")))
+    expect (mark.x + mark.width / 2.0 - lanes.x - (rung + 0.5) * lanes.width / 31.0).abs() < 1.0
+  }
+}
+
+test "a press on the ruler drops the aim, even on the cell that was picked before" {
+  (cells, gap) = each((3.5, "0.5 seconds"), (17.5, "1 day"))
+  tab = open_tab("/")
+  tab.click(entry("The landing"))
+  _ = press_at(tab, cells)
+  expect tab.is_visible("Let {gap} pass") and tab.count(css(".aim")) == 0
 }

@@ -86,3 +86,11 @@ pub fn gap_name(gap: Gap) -> Text {
 
 // Where a gap falls on a logarithmic scale, from 0 for a blink to 1 for twenty years.
 pub fn share_of_ruler(gap: Gap) -> F64 { (F64(gap) / blink).ln() / (20.0 * year / blink).ln() }
+
+// Where a gap falls among the ruler's own, as in 6.5 for one that's between the seventh and eighth.
+pub fn rung_of(gap: Gap) -> F64 {
+  above = gaps.partition_point(other => other < gap)
+  if gaps[above] == gap { return F64(above) }
+  (shorter, longer) = (gaps[above - 1], gaps[above])
+  F64(above - 1) + F64(gap - shorter) / F64(longer - shorter)
+}

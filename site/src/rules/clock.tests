@@ -24,6 +24,14 @@ test "the gaps on offer climb from a blink to twenty years" {
   for i in 1..gaps.size { expect gaps[i - 1] < gaps[i] }
 }
 
+expect rung_of(3500) == 6.25 and rung_of(18 * year) == 29.6
+
+test "any gap falls between the two on the ruler that are next to it" (gap: Gap) {
+  for rung, other in gaps {
+    expect (rung_of(gap) < F64(rung)) == (gap < other) and rung_of(other) == F64(rung)
+  }
+}
+
 // Reads words such as "3 days" back, using none of the constants above.
 fn milliseconds_in(words: Str) -> F64 {
   (number, unit) = words.cut(' ')

@@ -16,7 +16,9 @@ pub fn Stop.has_chance(self, thread: Thread) -> Bool {
 pub fn Stop.has_event(self, thread: Thread) -> Bool { @events.any(event => event.thread == thread) }
 
 spec fn promises(promised: [Choice], arrival: World) -> Bool {
-  every choice: Choice { promised.has(choice) == (choice != :hum and arrival.offers(choice)) }
+  every choice: Choice {
+    promised.has(choice) == (choice != :hum and arrival.offers(choice))
+  }
 }
 
 // What a gap is in time for.
