@@ -92,6 +92,8 @@ test "six aimed panels lead to Arvid's own wedding, with no snapshot on the way"
 }
 
 test "the list reaches just twenty years, and doesn't tell what becomes of Arvid's heart" {
+  set_time_limit(2m)
+
   nearer: List<Text> = [
     "Men with a saw | Spruce | about 3 years",
     "Eleven boxes | Liv | about 6 years",
@@ -120,4 +122,103 @@ test "an empty list says so, and there's none once the panels are spent" {
   pass(tab, "20 years")
   expect tab.is_visible("0 panels left")
   expect not tab.is_visible(nothing) and not tab.is_visible("Coming up")
+}
+
+// The name of the entry that's aimed at, if any, and what the main button says.
+fn aiming(tab: BrowserTab) -> List<Text> {
+  tab.texts(css(".entry:has(input:checked) .name")) + tab.texts(css(".go .primary"))
+}
+
+test "a choice that changes how the landing goes leaves the aim on it" {
+  tab = open_tab("/")
+  pass(tab, "a blink")
+  tab.click(entry("The landing"))
+  expect lines(tab).has("Splint the little spruce | Spruce | 3.9 seconds")
+  expect tab.count(entry("Reach for the strap")) == 1
+  tab.click("Reach for the strap")
+  expect tab.count(entry("Splint the little spruce")) == 0
+  expect tab.count(entry("Reach for the strap")) == 0
+  expect aiming(tab) == ["The landing", "Let 3.4 seconds pass"]
+  tab.click("Let 3.4 seconds pass")
+  expect on_stage(tab) == "He lands at 70 meters, one knee bent, as if it were easy."
+}
+
+test "a choice that puts the landing off drops the aim, and taking it back doesn't restore that" {
+  tab = open_tab("/")
+  pass(tab, "a blink")
+  tab.click("Reach for the strap")
+  go_to(tab, "Lean out over the tips", "0.6 seconds")
+  tab.type("Gap", "10")
+  tab.click(entry("The landing"))
+  expect aiming(tab) == ["The landing", "Let 2.8 seconds pass"]
+  tab.click("Lean out over the tips")
+  expect aiming(tab) == ["Let 1 minute pass"]
+  expect lines(tab).has("The landing | Flight | 3.3 seconds")
+  expect not tab.texts(css(".entry .gap")).has("2.8 seconds")
+  tab.click("Let it be")
+  expect aiming(tab) == ["Let 1 minute pass"]
+}
+
+type Step = shorter | longer | arrow_key | new_panel | start_over | reload
+
+test "the ruler, its buttons, a new panel, starting over and a reload each drop the aim" {
+  set_time_limit(2m)
+
+  // The ruler is at a blink, so "Shorter" can't move it. The entry is listed after each step too.
+  tab = open_story("100")
+  tab.type("Gap", "0")
+  tab.click(entry("Reach for the strap"))
+  expect aiming(tab) == ["Reach for the strap", "Let a blink pass"]
+  step = each(Step.all)
+  match step {
+    :shorter => tab.click("Shorter")
+    :longer => tab.click("Longer")
+    :arrow_key => tab.press_in("Gap", "right")
+    :new_panel => tab.click("Let a blink pass")
+    :start_over => {
+      tab.click("Start over")
+      tab.click("Throw it away")
+    }
+    :reload => tab.reload()
+  }
+
+  expect tab.count(entry("Reach for the strap")) == 1
+  expect aiming(tab) == match step {
+    :shorter | :new_panel => ["Let a blink pass"]
+    :longer | :arrow_key => ["Let 0.2 seconds pass"]
+    :start_over | :reload => ["Let 0.5 seconds pass"]
+  }
+}
+
+test "another tab's choices and panels count, even while this one is hidden" {
+  set_time_limit(2m)
+
+  is_hidden = each(false, true)
+  (tab, other) = (open_story("100"), open_tab("/"))
+  for (name, moves, is_kept) in [
+    ("The landing", ["Reach for the strap", "Let it be"], true),
+    ("Splint the little spruce", ["Reach for the strap", "Let it be"], false),
+    ("Reach for the strap", ["Hum the old waltz", "Let 0.5 seconds pass"], false),
+  ] {
+    tab.click(entry(name))
+    aimed = aiming(tab)
+    if is_hidden { tab.hide() }
+    for move in moves {
+      other.click(move)
+      wait(50ms)
+    }
+
+    if is_hidden { tab.show() }
+    expect aimed.size == 2 and tab.count(entry(name)) == 1
+    expect aiming(tab) == if is_kept { aimed } else { ["Let 0.5 seconds pass"] }
+  }
+}
+
+test "an aim isn't let fly at a story that another tab has changed unheard" {
+  tab = open_story("100-reach_for_strap.600")
+  tab.click(entry("The landing"))
+  tab.store(:local, "story", `"100-reach_for_strap.600-lean"`, is_heard: false)
+  tab.click("Let 2.8 seconds pass")
+  wait(1s)
+  expect age(tab) == "0.7 seconds" and aiming(tab) == ["Let 0.5 seconds pass"]
 }

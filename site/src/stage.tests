@@ -1,5 +1,5 @@
 import test_tabs { css, open_tab, role, wait }
-import ./reader { age, pass }
+import ./reader { age, entry, pass }
 import ./rules/clock { gap_name, gaps }
 
 with test_tabs
@@ -78,4 +78,14 @@ test "the slowest double click spends only one panel, whatever the gap" {
   wait(499ms)
   tab.click("Let {gap_name(gap)} pass")
   expect tab.is_visible("11 panels left")
+}
+
+test "an aimed gap slides past in round figures, for as long as its own length calls for" {
+  tab = open_tab("/")
+  tab.click(entry("A wedding"))
+  tab.double_click("Let about 3 years pass")
+  wait(800ms)
+  expect tab.texts(css(".behind .gutter")) == ["about 3 years"]
+  wait(200ms)
+  expect tab.count(css(".behind")) == 0 and age(tab) == "3 years, 130 days"
 }
