@@ -83,12 +83,32 @@ dialog, .toast { border: 2px solid var(--ink); border-radius: 0; background: var
 
 .picture { display: block; width: 100%; height: auto; aspect-ratio: 4 / 3 }
 
-.desk { display: grid; grid-template-columns: minmax(0, 11fr) minmax(0, 9fr); grid-template-rows: auto 1fr; gap: 20px 30px; align-items: start }
+.desk { display: grid; grid-template-columns: minmax(0, 1fr); gap: 18px 30px; align-items: start }
+.controls { display: contents }
 
-.controls { display: grid; grid-area: 1 / 2 / span 2; gap: 18px }
+/* Here and on a phone, nothing above the list changes with the aim, so an entry stays under the finger. */
+@media (min-width: 861px) {
+  .desk {
+    grid-template:
+      "stage choices" min-content
+      "stage picker" auto
+      "meanwhile picker" auto
+      "list picker" 1fr
+      / minmax(0, 11fr) minmax(0, 9fr);
+  }
 
-/* This is room for two rows of choices, so that the ruler stays put from one panel to the next. */
-.controls > :first-child { min-height: 116px; align-content: start }
+  /* This reaches to the bottom of a window that's 900 pixels high. */
+  .desk:has(.entries) { min-height: 806px }
+
+  #stage { grid-area: stage }
+  .meanwhile { grid-area: meanwhile }
+  .coming-up { grid-area: list }
+  .controls > :last-child { grid-area: picker }
+
+  /* This is room for two rows of choices, so that the ruler stays put from one panel to the next. */
+  .controls > :first-child { grid-area: choices; min-height: 116px; align-content: start }
+}
+
 .note { display: grid; gap: 6px }
 .note button { margin-top: 10px }
 .note p { font: 17px / 1.45 var(--font-serif) }
@@ -122,9 +142,6 @@ dialog, .toast { border: 2px solid var(--ink); border-radius: 0; background: var
 
 @media (max-width: 860px) {
   .actions button { flex: 1 0 auto }
-  .desk { grid-template-columns: minmax(0, 1fr) }
-  .controls { grid-area: auto }
-  .controls > :first-child { min-height: 0 }
   .progress { flex: 1 1 100%; gap: 12px; justify-content: space-between }
   .age { font-size: 15px }
   .pips { gap: 2px }

@@ -1,15 +1,25 @@
 .coming-up { display: grid; gap: 6px }
-header { display: flex; flex-wrap: wrap; gap: 2px 12px; align-items: baseline; justify-content: space-between }
+header { display: flex; flex-wrap: wrap; gap: 2px 12px; align-items: baseline; justify-content: space-between; margin: 0 }
 header p { color: var(--soft-ink); font-size: 12px }
 .nothing { color: var(--soft-ink); font: italic 15px var(--font-serif) }
 
-/* The box ends halfway through a row, to show that there are more. */
-.entries { --row: 28px; display: block; max-height: calc(6.5 * var(--row) + 4px); overflow-y: auto; border: 2px solid var(--ink); background: var(--snow) }
+/* A shadow at the bottom shows that there are more. A patch that scrolls with the rows covers it at the end. */
+.entries {
+  --row: 27px;
+  display: block;
+  max-height: 230px;
+  overflow-y: auto;
+  border: 2px solid var(--ink);
+  background:
+    linear-gradient(var(--snow), var(--snow)) bottom / 100% 16px no-repeat local,
+    linear-gradient(transparent, #22263b59) bottom / 100% 16px no-repeat var(--snow);
+}
 
 .entry {
   display: grid;
-  grid-template-columns: 11px minmax(0, 1fr) 44px 104px;
+  grid-template-columns: 11px minmax(0, 1fr) 44px 108px;
   gap: 0 8px;
+  align-content: center;
   align-items: center;
   min-height: var(--row);
   padding: 2px 10px;
@@ -24,10 +34,25 @@ header p { color: var(--soft-ink); font-size: 12px }
 .gap { font-weight: 400; text-align: right }
 
 /* As on the ruler, a choice is a colored square and an event is a dot. */
-input { width: 11px; height: 11px; margin: 0; border: 0; border-radius: 0; outline: 0; appearance: none; background: var(--thread); scroll-margin: var(--row) }
+input { width: 11px; height: 11px; margin: 0; border: 0; border-radius: 0; outline: 0; appearance: none; background: var(--thread); scroll-margin: calc(var(--row) / 2 - 5px) }
 .event input { border-radius: 50%; background: currentColor; color: inherit }
 .event .name { font: italic 700 16px / 1.1 var(--font-serif) }
 
 .entry:hover { background: var(--cream) }
 .entry:has(:checked) { background: var(--ink); color: var(--snow) }
 .entry:has(:focus-visible) { outline: 3px solid var(--red); outline-offset: -3px }
+
+@media (pointer: coarse) {
+  .entries { --row: 40px }
+}
+
+/* Under the panel, the list takes whatever height the desk has left. */
+@media (min-width: 861px) {
+  .coming-up:has(.entries) { grid-template-rows: auto minmax(0, 1fr); align-self: stretch; min-height: 180px; contain: size }
+  .entries { align-self: start; max-height: 100% }
+}
+
+@media (max-width: 480px) {
+  .entry { grid-template-columns: 11px minmax(0, 1fr) 40px 72px; gap: 0 6px; padding-inline: 6px }
+  .gap { font-size: 12px }
+}

@@ -1,4 +1,4 @@
-import test_tabs { BrowserTab, css, open_blank_tab, open_tab, wait }
+import test_tabs { BoundingBox, BrowserTab, css, open_blank_tab, open_tab, wait }
 import ./reader { age, entry, finish_strip, go_to, on_stage, pass }
 import ./rules/clock { year }
 
@@ -221,4 +221,71 @@ test "an aim isn't let fly at a story that another tab has changed unheard" {
   tab.click("Let 2.8 seconds pass")
   wait(1s)
   expect age(tab) == "0.7 seconds" and aiming(tab) == ["Let 0.5 seconds pass"]
+}
+
+// Whether a box is between these two heights, to the nearest pixel.
+fn is_between(box: BoundingBox, top: F64, bottom: F64) -> Bool {
+  top - 1.0 <= box.y and box.y + box.height <= bottom + 1.0
+}
+
+fn is_aim_in_view(tab: BrowserTab, window_height: F64) -> Bool {
+  box = tab.bounding_box(css(".entries"))
+  is_between(
+    tab.bounding_box(css(".entry:has(input:checked)")),
+    max(box.y, 0.0),
+    min(box.y + box.height, window_height),
+  )
+}
+
+test "the arrow keys bring each entry into view, and Tab and Enter then let its gap pass" {
+  set_time_limit(3m)
+
+  tab = open_story("100")
+  tab.resize(each(320, 1400), 900)
+  tab.focus("Let it be")
+  tab.press("tab")
+  tab.press(each("space", "enter"))
+  for place, name in tab.texts(css(".entry .name")) {
+    if place > 0 { tab.press("down") }
+    expect aiming(tab)[0] == name and is_aim_in_view(tab, 900)
+  }
+
+  expect age(tab) == "0.1 seconds"
+  tab.press("tab")
+  tab.press("enter")
+  expect age(tab) == "18 years"
+}
+
+test "on the narrowest phone each entry can be tapped, fits, and leaves the list where it was" {
+  set_time_limit(3m)
+
+  tab = open_blank_tab()
+  tab.add_touch_screen()
+  tab.resize(320, 640)
+  tab.store(:local, "story", `"100"`)
+  tab.visit("/")
+  distance = tab.bounding_box(css(".entries")).y - tab.bounding_box(css("#stage")).y
+  for name in tab.texts(css(".entry .name")) {
+    // Scrolling puts each entry where the last was, so without a pause this would be a double tap.
+    wait(600ms)
+    tab.tap(entry(name))
+    expect aiming(tab)[0] == name and not tab.overflows_horizontally(css("html, .entries"))
+    expect tab.bounding_box(css(".entries")).y - tab.bounding_box(css("#stage")).y == distance
+  }
+}
+
+test "at 1400 by 900 the list, the button and the panel are all in view together" {
+  set_time_limit(2m)
+
+  // The second has three rows of choices, and a full "Meanwhile".
+  tab = open_story(each("", "1100"))
+  tab.resize(1400, 900)
+  list = tab.bounding_box(css(".entries"))
+  for name in ["The landing", "A wedding", "Replace a rotten plank"] {
+    tab.click(entry(name))
+    expect is_aim_in_view(tab, 900) and tab.bounding_box(css(".entries")) == list
+    for part in ["#stage", ".entries", ".ruler", ".go .primary", ".outlook"] {
+      expect is_between(tab.bounding_box(css(part)), 0, 900)
+    }
+  }
 }
