@@ -162,7 +162,7 @@ pub proof fn filter_keeps_turns(events: [Event], keep: fn(Event) -> Bool) {
   claim are_in_turn(events.filter(keep))
 }
 
-proof fn all_are_listed() {
+pub proof fn all_are_listed() {
   claim are_in_turn(Event.all) and every event: Event { Event.all.has(event) }
 }
 
