@@ -172,10 +172,7 @@ proof fn an_offer_has_an_opening(world: World, choice: Choice, gap: Gap) {
   require world.now <= 240 * year and world.after(gap).offers(choice)
   claim any first in openings(world, choice) { first <= gap and world.after(first).offers(choice) }
 
-  if is_opening(world, choice, gap) {
-    prove openings(world, choice).has(gap)
-    return
-  }
+  if is_opening(world, choice, gap) { return }
 
   time_can_pass(world, gap - 1)
   a_quiet_instant_changes_nothing(world, gap)
@@ -186,8 +183,6 @@ proof fn a_quiet_instant_changes_nothing(world: World, gap: Gap) {
   require world.now <= 240 * year and every event in Event.all { event.at != world.now + gap }
   claim world.after(gap - 1).past == world.after(gap).past
 
-  time_can_pass(world, gap)
-  time_can_pass(world, gap - 1)
   nothing_more_is_due(Event.all, world.now, world.now + gap)
 }
 
