@@ -47,7 +47,8 @@ These are **proved,** for every story that can be made, in site/src/rules and ap
 
 - Time only moves forward. Each panel is from a blink to twenty years later than the one before, and
   no move changes an earlier panel or undoes anything that has happened.
-- The gaps add up exactly to the age of the story. Putting that age into words is only tested.
+- The gaps add up exactly to the age of the story. Putting the age and the gaps into words is only
+  tested.
 - A long gap gives the same world as two shorter ones with no choice between them, wherever it's
   cut, and so the same as any number of them.
 - Whatever you jump past resolves. An event happens at its time if it has its cause, and never
@@ -72,6 +73,15 @@ These are **proved,** for every story that can be made, in site/src/rules and ap
   strap can still be saved after its second slip, and the waltz can be hummed at any time. Nobody is
   offered a choice that's made in the air once he has landed, or one of Arvid's own once he has
   died.
+- What you aim at is what you get. After an entry's gap, its event is the new panel and isn't a
+  snapshot, or its choice is on offer there. That the button lets that very gap pass is only tested.
+- "Coming up" has just the events that a gap ending exactly at them would show, and just the choices,
+  apart from humming, that some gap brings on offer, each with the shortest such gap. They're in
+  order, and there are none once the panels are spent. That no line appears twice is only tested.
+- An aim holds only in the panel where it was taken, and there just if an entry with its name and gap
+  is listed. That a lost aim stays lost, and that the ruler and a reload drop it, are only tested.
+- Events in the same lane at the same instant share their name. Whether a name gives anything away is
+  the author's judgment.
 - Every story reads back as itself from the text that's saved or put in a link. Writing that text,
   reading any text at all, and letting a gap pass can't panic.
 - The page never saves over a story with one that lacks any of its panels, unless it has just shelved
@@ -87,7 +97,9 @@ These are **only tested:**
 
 - The lesser threads, such as the buckle and the hill, end in just one way. Every event can happen,
   every choice can make a difference, and each brings about the event that it's made for.
-- The page shows what the rules give it: the age, the panel, the choices, the ruler and the list.
+- The page shows what the rules give it: the age, the panel, the choices, the ruler and both lists.
+- The aim's mark on the ruler, each gap's exact length, and reaching every entry by keyboard and by
+  touch. At 1400 by 900 the list, the button and the panel are in view together.
 - The ruler's dots and its "Too late to", the figures in the captions, the title and the epilogue,
   whose lines are held to the events of lives that are drawn at random.
 - Saving, full or damaged storage, the shelf, links, two tabs at once, a double click, a held key,
@@ -95,8 +107,9 @@ These are **only tested:**
   reading the same, and no choice's time on offer may narrow.
 - The drawing. Every event's picture is drawn to the end without an error, and a few are checked by
   their pixels. For one strip, the saved picture is compared with the page, panel by panel, at a
-  grid of points. Its lettering, whether a picture suits its caption, and the look of the slide
-  between panels were checked by eye.
+  grid of points. For another, the words in its gutters are measured, though not read. The rest of its
+  lettering, whether a picture suits its caption, and the look of the slide between panels were
+  checked by eye.
 
 One rule is **checked as the page runs,** at each save: a tab saves only over the story that it was
 showing. If another tab has moved on unheard, the move is dropped, and the tab catches up. Browsers
@@ -115,18 +128,26 @@ browser that's killed can also lose its last minute of saves.
 - If the browser won't keep a finished strip, the page asks before it starts another.
 - Humming counts once, and only before year 195. The last panel's choice changes only its balloon
   and the tally.
+- While there's an aim, the ruler's own gap waits where it was, and − and + step from there. Any press
+  on the ruler drops the aim, even on that gap.
+- The record jump is called "The landing" too, though it's half a second later than the others. Tove's
+  three fates share a name across two lanes, so an aim follows her from one to the other.
+- An event that's less than a blink away isn't listed. Only a story written by hand can be that near.
 - Twelve long gaps come to 240 years, so after Arvid's death the choices fall to whoever is there.
 
 ## Where things are
 
-In site/src, rules/ has the clock, the events, the choices, the plot and the story, with no vars or
-views. There, history.stet, promises.stet and stakes.stet hold only claims and their proofs. words/
-has the captions, the balloons and the ending, and art/ draws on the canvas. desk.stet has the
-page's state, and the other files are its views. To add an event, give it a row in
-rules/events.stet, and the compiler will ask for its cause, its caption and its scene. If it weighs
-as much as a milestone, the prover will ask for its place in stakes.stet.
+In site/src, rules/ has the clock, the events, the choices, the plot, the story, the list's entries
+and the aim, with no vars or views. There, history.stet, promises.stet and stakes.stet hold only
+claims and their proofs. words/ has the captions, the balloons and the ending, and art/ draws on the
+canvas. desk.stet has the page's state, and the other files are its views. To add an event, give it
+a row in rules/events.stet, and the compiler will ask for its cause, its name, its caption and its
+scene. If it weighs as much as a milestone, the prover will ask for its place in stakes.stet.
 
 The page uses Stet's look, dialog and toasts. It leaves out extra/undo, since time only moves forward;
 shortcuts, since the slider and the radio buttons have all the keys that it needs; tooltips, since the
 ruler's forecast has to show on a touch screen too; and extra/zoomable, since each panel is shown at a
-size that can be read, on the stage and again in the finished strip.
+size that can be read, on the stage and again in the finished strip. "Coming up" is a group of radio
+buttons, and not extra/data_table or list_keys: it has one fixed order, nothing to sort or filter, and
+one entry to pick, for which the browser has the keys. Exact gaps fold out under a strip, where a
+finger can reach them, and aren't tooltips.
