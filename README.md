@@ -12,8 +12,9 @@ strip is about one second. Spend them on decades and it outlasts him.
    long way, you get a snapshot of it, over the valley as it is now. The rest is listed underneath.
 3. **Make one small choice,** or let it be. You can change your mind until you move on.
 
-A finished strip can be saved as a picture or shared as a link. Your story and your finished strips
-are kept in the browser.
+A finished strip can be saved as a picture or shared as a link, and you can play on from one of its
+panels to see what else could have happened. Your story and your finished strips are kept in the
+browser.
 
 It's written in Stet, whose pages are experimental. It has been tried only in Chromium.
 
@@ -27,7 +28,8 @@ It's written in Stet, whose pages are experimental. It has been tried only in Ch
 current panel and no further ones. There's no list once the panels are spent.
 
 - An event is listed, with the gap that ends exactly at it, just if that gap's panel would show it.
-  Its name doesn't tell how it goes, so events in the same lane at the same instant share one.
+  Its name doesn't tell how it goes, so events in the same lane at the same instant share one. Its
+  lane and gap are shown even where they hint at the outcome.
 - Each choice but humming is listed once, with the shortest gap after which it's on offer, if any.
 - Entries are in order of time. At one instant the event is first, and then come the choices in
   their usual order.
@@ -40,6 +42,20 @@ current panel and no further ones. There's no list once the panels are spent.
 A gap under a minute, or a whole number of its largest unit, is written exactly. Any other is "about"
 the nearest whole number of that unit, with halves going up. The age is always exact, and so is the
 list of gaps under a strip. A gap that's aimed at has its exact length under the main button.
+
+## Playing on
+
+In a finished strip, whether it's your own or from a link, every panel but the first has "Play on from
+here". The buttons aren't in the saved picture or in "Your strip so far".
+
+- The strip, up to and including that panel, becomes your story, with that panel on the stage. Its
+  choice is selected and can be changed, and the later panels are there to spend again.
+- There's no aim, the ruler is at 0.5 seconds, and the address no longer holds a link.
+- The strip that you played on from stays as it was. The new one goes on the shelf when it's finished,
+  unless the very same strip is there already.
+- Your own story is never lost unasked. A finished one is shelved first. If it can't be, or if an
+  unfinished one has a panel that the new story lacks, the page asks, and a no changes nothing. The
+  choice in your latest panel isn't settled yet, so a difference in that alone brings no question.
 
 ## The rules, and how each is checked
 
@@ -122,7 +138,8 @@ browser that's killed can also lose its last minute of saves.
 - The first panel has no choice, since nobody has arrived in it. "Let it be" is allowed in the others.
 - Everything that can happen has a fixed time, and the choices decide which things do.
 - Of two changes with the same weight, the earlier is shown.
-- A strip always has all thirteen panels. There's no undo, though you can start over.
+- A strip always has all thirteen panels. There's no undo, though you can start over, or finish and
+  play on from an earlier panel.
 - A saved story that can't be read gives way to a new one, and a damaged strip is left off the shelf.
   The page says so, and the text stays in the browser's storage, but nothing offers to mend it.
 - If the browser won't keep a finished strip, the page asks before it starts another.
