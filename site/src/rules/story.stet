@@ -148,3 +148,39 @@ pub fn Story.finish(edit self) -> Bool {
   @is_finished = @panels_left() == 0
   @is_finished
 }
+
+// A story of its own, in which the panel at `index` is the latest and its choice is still open.
+pub fn Story.up_to(self, index: Int) -> Story {
+  require 0 <= index < @panels.size
+  claim result.panels == @panels[..index + 1] and not result.is_finished
+
+  Story { panels: @panels[..index + 1] }
+}
+
+// What a reader gets by starting afresh and repeating a strip's moves, or none if one is refused.
+// It's here for its claim, and isn't a spec function only because those can't call `jump`.
+pub fn played_by_hand(strip: Story, index: Int) -> Story? {
+  require 0 <= index < strip.panels.size
+  claim result == strip.up_to(index)
+
+  var story = Story()
+  for at in 1..index + 1 {
+    invariant story.panels == strip.panels[..at] and not story.is_finished
+
+    panel = strip.panels[at]
+    if not (story.jump(try Gap.of(panel.gap)) and story.choose(panel.choice)) { return none }
+  }
+
+  story
+}
+
+// Whether `later` can take this story's place with no panel lost.
+pub fn Story.leads_to(self, later: Story) -> Bool {
+  claim result == goes_on_from(self, later)
+
+  if @is_finished { return later == self }
+  last = @panels.size - 1
+  later.panels.size > last
+    and later.panels[..last] == @panels[..last]
+    and later.panels[last].world == @latest().world
+}

@@ -49,3 +49,27 @@ test "a panel's event is drawn from the world in which it happened" {
   expect moment.past.happened.last() == :marries_the_dentist
   expect story.panels[2].is_late() and not story.panels[1].is_late()
 }
+
+test "a strip up to a panel is the story as it stood there" (picks: [(u8, u8); 12]) {
+  var strip = Story(), stages: List<Story> = [Story()]
+  for (gap, pick) in picks {
+    expect strip.jump(gaps[Int(gap) % gaps.size])
+    choices = strip.latest().world.choices()
+    expect strip.choose(choices.get(Int(pick) % (choices.size + 1)))
+    stages.push(strip)
+  }
+
+  expect strip.finish()
+  for index, stage in stages {
+    expect strip.up_to(index) == stage
+    expect stage.leads_to(strip) and not strip.leads_to(stage)
+  }
+}
+
+test "a story leads to one with another choice in its latest panel, but not in an earlier one" {
+  var grinning = Story(), reaching = Story()
+  expect grinning.jump(blink) and grinning.choose(:grin)
+  expect reaching.jump(blink) and reaching.choose(:reach_for_strap) and reaching.jump(blink)
+  expect grinning.leads_to(reaching) and not reaching.leads_to(grinning)
+  expect grinning.jump(blink) and not grinning.leads_to(reaching)
+}
