@@ -1,7 +1,9 @@
 // The story that the reader is making, the gap that they have in mind, and their finished strips.
 import json { Json }
+import router
 import storage
 import widgets/dialog
+import widgets/toasts
 import ./rules/aim { Aim }
 import ./rules/choices { Choice }
 import ./rules/clock { Gap, gaps, share_of_ruler }
@@ -106,18 +108,29 @@ pub fn shelve(story: Story) -> Bool {
   not @saved_shelf.has_failed
 }
 
-pub fn agrees_to_lose(story: Story) -> Bool {
-  await dialog.confirm(
-    if story.is_finished { "Throw your finished strip away?" } else { "Throw this strip away?" },
-    detail: if story.is_finished {
-      "This browser wouldn't keep it. You can still save it as a picture, or copy its link."
-    } else {
-      "Time only moves forward, but Arvid can always jump again."
-    },
-    accept: "Throw it away",
-    decline: if story.is_finished { "Keep it" } else { "Keep going" },
-    is_destructive: true,
-  )
+// To a reader who is playing on, "this strip" would mean the one on the screen, and not their own.
+pub fn agrees_to_lose(story: Story, is_playing_on: Bool = false) -> Bool {
+  (question, detail, decline) = if story.is_finished {
+    (
+      "Throw your finished strip away?",
+      "This browser wouldn't keep it. You can still save it as a picture, or copy its link.",
+      "Keep it",
+    )
+  } else if is_playing_on {
+    (
+      "Throw your unfinished strip away?",
+      "You have a strip of your own under way, and playing on from this one takes its place.",
+      "Keep it",
+    )
+  } else {
+    (
+      "Throw this strip away?",
+      "Time only moves forward, but Arvid can always jump again.",
+      "Keep going",
+    )
+  }
+
+  await dialog.confirm(question, detail: detail, accept: "Throw it away", decline: decline, is_destructive: true)
 }
 
 // A finished strip is shelved again here, since that may have failed when it was finished.
@@ -128,4 +141,27 @@ pub fn start_again() {
     save(seen, Story())
     set_rung(first_rung)
   }
+}
+
+// Makes a finished strip the reader's own story, up to and including the panel at `index`.
+pub action play_on(strip: Story, index: Int) {
+  skip if running
+
+  (seen, next) = (copy @story, strip.up_to(index))
+  is_kept = seen.leads_to(next) or (seen.is_finished and shelve(seen))
+  if not (is_kept or await agrees_to_lose(seen, is_playing_on: true)) { return }
+  save(seen, next)
+
+  // A link's page doesn't show the reader's story, so they wouldn't see this tab catch up.
+  if @story != next {
+    toasts.show("Your own story has changed in another tab, so it wasn't replaced.")
+    return
+  }
+
+  set_rung(first_rung)
+  jump.stop()
+  if router.query("strip") is not none { router.push("?") }
+  await next_draw()
+  Window.focus("stage")
+  Window.scroll_into_view("stage")
 }

@@ -5,6 +5,7 @@
   container-type: inline-size;
   background: var(--snow);
   box-shadow: 6px 6px 0 #22263b26;
+  outline: 0;
   scroll-margin: 12px;
 }
 

@@ -12,6 +12,7 @@ pub view Stage() {
 
   <div
     id="stage"
+    tabindex="-1"
     class.sliding={is_sliding}
     style.--share={if is_sliding { share_of_ruler(gap) }}
     style.--slide-time="{desk.slide_time(gap).ms()}ms"

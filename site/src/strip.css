@@ -19,8 +19,28 @@ li :global(.picture) { flex: 1; min-width: 0; align-self: start }
 }
 
 /* Each row is stretched to the margins, so a row of long gaps has smaller panels. */
-.finished { --panel: 288px; gap: 22px 0; padding: 28px 28px 28px 4px; border: 2px solid var(--ink); background: var(--snow); box-shadow: 6px 6px 0 #22263b26 }
-.finished li { flex-grow: 1 }
+.finished { --panel: 288px; --foot: 30px; gap: 6px 0; padding: 28px 28px 6px 4px; border: 2px solid var(--ink); background: var(--snow); box-shadow: 6px 6px 0 #22263b26 }
+.finished li { flex-grow: 1; position: relative; padding-bottom: var(--foot) }
+
+/* It's in the margin below its panel, where it covers nothing. */
+.play-on {
+  position: absolute;
+  inset: auto 0 0 auto;
+  height: var(--foot);
+  min-height: 0;
+  padding: 0 2px;
+  border: 0;
+  background: none;
+  box-shadow: none;
+  color: var(--soft-ink);
+  font: italic 400 14px / 1 var(--font-serif);
+  text-decoration: underline dotted;
+  text-underline-offset: 3px;
+}
+
+.play-on:hover { background: none; color: var(--red) }
+.play-on:active { box-shadow: none }
+.play-on:focus-visible { outline: 2px solid var(--red); outline-offset: -2px }
 
 .card-face { display: grid; flex: 1; gap: 7px; align-content: center; margin-left: 24px; padding: 14px 20px; font: 16px / 1.3 var(--font-serif) }
 .card-face > * { margin: 0 }
@@ -40,8 +60,9 @@ dd { margin: 0 }
   .so-far .strip { --panel: 100px }
   .so-far li { --gutter: calc(18px + 22px * var(--share, 0)) }
   .so-far .gutter { font-size: 12px }
-  .finished { display: block; padding: 12px }
+  .finished { --foot: 36px; display: block; padding: 12px }
   .finished li { --gutter: calc(30px + 130px * var(--share, 0)); flex-direction: column }
+  .finished li:not(:has(.play-on)) { padding-bottom: 0 }
   .finished li :global(.picture) { flex: none }
   .finished .gutter { writing-mode: horizontal-tb }
   .card-face { margin: 0; padding: 28px 20px }

@@ -1,4 +1,5 @@
 // The panels side by side, with gutters that widen as the gaps do.
+import ./desk
 import ./picture { Picture }
 import ./rules/clock { exactly, gap_name, share_of_ruler }
 import ./rules/story { Story }
@@ -39,6 +40,15 @@ view Panels(story: Story, sharpness: F64) {
         if index > 0 { {gap_name(panel.gap)} }
       </span>
       <Picture story={story} index={index} sharpness={sharpness}/>
+      if story.is_finished and index > 0 {
+        <button
+          class="play-on"
+          aria-label="Play on from here, panel {index + 1}"
+          on.click={desk.play_on(story, index)}
+        >
+          "Play on from here"
+        </button>
+      }
     </li>
   }
 }

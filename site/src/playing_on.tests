@@ -1,0 +1,154 @@
+import test_tabs { BrowserTab, css, open_blank_tab, open_tab, wait }
+import ./reader { age, entry, finish_strip, go_to, on_stage, pass }
+import ./rules/clock { year }
+
+with test_tabs
+
+const courtship =
+  "100-reach_for_strap.100-find_liv.3800-ask_to_dance.21596000-long_way_home.40154400000-propose"
+
+const wedding = "/?strip={courtship}.65664000000.100.100.100.100.100.100.end"
+
+fn button(panel: Int) -> Text { "Play on from here, panel {panel}" }
+
+fn play_on(tab: BrowserTab, panel: Int) {
+  tab.click(button(panel))
+  wait(1s)
+}
+
+fn panels(tab: BrowserTab) -> List<Text> {
+  var labels = List<Text>()
+  for place in 2..=14 {
+    labels.push(tab.name_of(css(".finished li:nth-child({place}) canvas")))
+  }
+
+  labels
+}
+
+fn is_stage_in_view(tab: BrowserTab, window_height: F64) -> Bool {
+  stage = tab.bounding_box(css("#stage"))
+  stage.y >= 0.0 and stage.y + stage.height <= window_height
+}
+
+test "playing on from a link makes it the reader's story up to there, and a reload keeps it" {
+  tab = open_tab(wedding)
+  expect tab.texts(css(".play-on")) == List.filled(12, Text("Play on from here"))
+  expect tab.count(css(".finished li:nth-child(2) button")) == 0
+  expect tab.name_of(css(".finished li:nth-child(3) button")) == button(2)
+  play_on(tab, 6)
+  if each(false, true) { tab.reload() }
+  expect on_stage(tab).starts_with("Liv comes back. She says that the valley needs measuring.")
+  expect tab.is_checked("Ask her the question") and age(tab) == "1 year, 100 days"
+  expect tab.is_visible("7 panels left") and tab.is_visible("Let 0.5 seconds pass")
+  expect tab.count(css(".so-far canvas")) == 6 and tab.count(css(".play-on")) == 0
+  expect not tab.address().contains("strip") and tab.count(css(".shelf")) == 0
+  expect tab.stored(:local, "story") == "\"{courtship}\""
+}
+
+test "another choice leads to another wedding, and the link still reads the same" {
+  set_time_limit(2m)
+
+  tab = open_tab(wedding)
+  first_reading = panels(tab)
+  play_on(tab, 6)
+  tab.click("Let it be")
+  go_to(tab, "A wedding", "about 2 years")
+  expect on_stage(tab) == "Liv marries the dentist. Everyone's smile is perfect."
+  expect age(tab) == "3 years, 130 days" and tab.is_visible("6 panels left")
+  if each(false, true) { tab.visit(wedding) } else { tab.back() }
+  expect panels(tab) == first_reading
+  expect first_reading[6] == "Arvid and Liv are married at midsummer. The band has its waltz ready."
+}
+
+test "on the narrowest phone, the keyboard alone plays on and reaches the choice" {
+  tab = open_blank_tab()
+  tab.resize(320, 640)
+  tab.visit(wedding)
+  wait(100ms)
+  tab.press("tab")
+  expect tab.is_focused(button(2))
+  tab.press(each("enter", "space"))
+  wait(1s)
+  expect age(tab) == "0.1 seconds" and tab.is_visible("11 panels left")
+  expect tab.is_focused(css("#stage")) and is_stage_in_view(tab, 640)
+  tab.press("tab")
+  expect tab.is_focused("Reach for the strap")
+  tab.press("up")
+  expect tab.is_checked("Let it be")
+  go_to(tab, "The landing", "3.4 seconds")
+  expect on_stage(tab) == "He comes down at 70 meters, in several installments. A leg breaks."
+}
+
+test "from the last panel only its choice is left, and the new strip is shelved" {
+  set_time_limit(2m)
+
+  tab = open_tab(wedding)
+  tab.resize(each(320, 1400), 640)
+  play_on(tab, 13)
+  expect is_stage_in_view(tab, 640) and age(tab) == "3 years, 130 days, 0.6 seconds"
+  expect tab.count(css(".ruler, .coming-up")) == 0
+  tab.click("Hum the old waltz")
+  finish_strip(tab)
+  expect tab.count(css(".shelf a")) == 1
+  expect tab.attribute(css(".shelf a"), "href")
+    == "?strip={courtship}.65664000000.100.100.100.100.100.100-hum.end"
+}
+
+test "playing on from one's own strip shelves the new one only if it differs" {
+  set_time_limit(2m)
+
+  tab = open_tab("/")
+  tab.resize(320, 640)
+  for _ in 0..12 { pass(tab, "a blink") }
+  finish_strip(tab)
+  play_on(tab, 13)
+  finish_strip(tab)
+  expect tab.count(css(".shelf a")) == 1
+  play_on(tab, 12)
+  expect age(tab) == "1.1 seconds" and tab.is_visible("1 panel left")
+  expect tab.is_visible("Let 0.5 seconds pass")
+  expect tab.is_focused(css("#stage")) and is_stage_in_view(tab, 640)
+  pass(tab, "20 years")
+  finish_strip(tab)
+  expect tab.count(css(".shelf a")) == 2
+  for place, shelved_age in ["20 years, 1.1 seconds", "1.2 seconds"] {
+    tab.click(css(".shelf li:nth-child({place + 1}) a"))
+    expect tab.texts(css(".title-card h2 + p")) == [shelved_age]
+  }
+
+  play_on(tab, 3)
+  expect age(tab) == "0.2 seconds" and tab.count(css(".shelf a")) == 2
+}
+
+test "a panel that's played on from has its snapshot, its gap's events and its choices" {
+  tab = open_tab("/?strip={"{20 * year}.".repeat(12)}end")
+  play_on(tab, 2)
+  expect on_stage(tab)
+    == "A snapshot from 17 years ago. Liv marries the dentist. Everyone's smile is perfect."
+  expect tab.count(css(".meanwhile > ul li")) == 3 and tab.is_visible("and 34 smaller things")
+  expect tab.texts(css(".choice"))
+    == ["Show Tove how to lean", "Replace a rotten plank", "Hum the old waltz", "Let it be"]
+  expect tab.is_checked("Let it be")
+}
+
+test "each button is under its own panel, covers nothing, and can be tapped" {
+  set_time_limit(2m)
+
+  tab = open_blank_tab()
+  tab.add_touch_screen()
+  tab.resize(each(320, 721, 1400), 900)
+  tab.visit(wedding)
+  expect not tab.overflows_horizontally(css("html, .play-on"))
+  pictures = tab.bounding_boxes(css(".finished canvas"))
+  others = tab.bounding_boxes(css(".finished :is(.gutter, .card-face)"))
+  for place, box in tab.bounding_boxes(css(".play-on")) {
+    own = pictures[place + 1]
+    expect box.height >= 24.0 and (box.y - own.y - own.height).abs() < 1.0
+    expect own.x <= box.x and box.x + box.width <= own.x + own.width + 1.0
+    expect not (pictures + others).any(other => other.overlaps(box))
+  }
+
+  tab.tap(button(12))
+  wait(1s)
+  expect age(tab) == "3 years, 130 days, 0.5 seconds" and is_stage_in_view(tab, 900)
+}
