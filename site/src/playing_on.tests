@@ -152,3 +152,89 @@ test "each button is under its own panel, covers nothing, and can be tapped" {
   wait(1s)
   expect age(tab) == "3 years, 130 days, 0.5 seconds" and is_stage_in_view(tab, 900)
 }
+
+// The wedding link, in a browser whose reader has a story of their own.
+fn open_wedding_over(moves: Str) -> BrowserTab {
+  tab = open_blank_tab()
+  tab.store(:local, "story", "\"{moves}\"")
+  tab.visit(wedding)
+  tab
+}
+
+test "an unfinished story that would lose a panel goes only if the reader says so" {
+  set_time_limit(2m)
+
+  moves = each("5000", "100-grin.100", "{courtship}.65664000000")
+  tab = open_wedding_over(moves)
+  tab.resize(320, 640)
+  play_on(tab, 6)
+  expect tab.is_visible("Throw your unfinished strip away?")
+  tab.click("Keep it")
+  expect tab.stored(:local, "story") == "\"{moves}\"" and tab.address() == wedding
+  expect tab.is_focused(button(6))
+  play_on(tab, 6)
+  tab.click("Throw it away")
+  wait(1s)
+  expect age(tab) == "1 year, 100 days" and not tab.address().contains("strip")
+  expect tab.is_focused(css("#stage")) and is_stage_in_view(tab, 640)
+}
+
+test "there's no question if the new story has all of the reader's panels" {
+  tab = open_wedding_over(each("100-grin", "100-reach_for_strap.100", courtship))
+  play_on(tab, 6)
+  expect age(tab) == "1 year, 100 days"
+}
+
+test "the reader's finished strip is shelved before another takes its place" {
+  tab = open_wedding_over("{"200.".repeat(12)}end")
+  play_on(tab, 6)
+  tab.reload()
+  expect age(tab) == "1 year, 100 days" and tab.texts(css(".shelf a")) == ["Still in the Air"]
+}
+
+test "a finished strip that can't be shelved is cut back only if the reader says so" {
+  (answer, shown) = each(("Keep it", "Still in the Air"), ("Throw it away", "2.4 seconds"))
+  tab = open_wedding_over("{"200.".repeat(12)}end")
+  tab.visit("/")
+  tab.set_storage_full(true)
+  play_on(tab, 13)
+  expect tab.is_visible("Throw your finished strip away?")
+  tab.click(answer)
+  expect tab.texts(css("#title, .age")) == [shown]
+}
+
+test "playing on drops the aim and resets the ruler, even in the very same panel" {
+  tab = open_blank_tab()
+  tab.store(:local, "shelf", `{"scripts":["` + "100.".repeat(12) + `end"]}`)
+  tab.visit("/")
+  pass(tab, "a blink")
+  tab.click(entry("The landing"))
+  expect tab.count(css(".entry input:checked")) == 1
+  tab.click("About One Second")
+  play_on(tab, 2)
+  expect tab.count(css(".entry input:checked")) == 0 and tab.is_visible("Let 0.5 seconds pass")
+}
+
+const overtaken = "Your own story has changed in another tab, so it wasn't replaced."
+
+test "a yes doesn't throw away a panel that another tab has added since the question" {
+  (tab, other) = (open_wedding_over("5000"), open_tab("/"))
+  play_on(tab, 6)
+  pass(other, "1 year")
+  tab.click("Throw it away")
+  expect tab.is_visible(overtaken) and tab.address() == wedding
+  expect age(other) == "1 year, 5 seconds"
+  play_on(tab, 6)
+  tab.click("Throw it away")
+  wait(1s)
+  expect age(tab) == "1 year, 100 days" and age(other) == age(tab)
+}
+
+test "playing on doesn't rub out a story that another tab has begun unheard" {
+  tab = open_tab(wedding)
+  tab.store(:local, "story", `"5000"`, is_heard: false)
+  play_on(tab, 6)
+  expect tab.is_visible(overtaken) and tab.stored(:local, "story") == `"5000"`
+  play_on(tab, 6)
+  expect tab.is_visible("Throw your unfinished strip away?")
+}
