@@ -30,7 +30,7 @@ fn finished_story(text: Str) -> Story? {
 }
 
 view Page() {
-  <div class="page light">
+  <div class="page light" class.settling={desk.settle.running}>
     <header>
       <h1>"The Gap " <span>"Between"</span> " Panels"</h1>
       if @linked_story is none and not desk.story.is_finished { <Progress/> }

@@ -238,3 +238,34 @@ test "playing on doesn't rub out a story that another tab has begun unheard" {
   play_on(tab, 6)
   expect tab.is_visible("Throw your unfinished strip away?")
 }
+
+test "the second half of a double click presses nothing that has come under the pointer" {
+  set_time_limit(3m)
+
+  tab = open_blank_tab()
+  tab.resize(each(320, 1400), 900)
+  for panel in 2..=13 {
+    tab.visit(wedding)
+    tab.double_click(button(panel))
+    wait(1s)
+    moves = wedding.cut('=').1 else panic("the link has a strip")
+    expect tab.stored(:local, "story") == "\"{moves.split('.').list()[..panel - 1].join(".")}\""
+    expect panel == 13 or tab.is_visible("Let 0.5 seconds pass")
+  }
+}
+
+test "a double click doesn't answer the question that it brings up" {
+  set_time_limit(3m)
+
+  tab = open_wedding_over("5000")
+  tab.resize(320, 640)
+  play_on(tab, 6)
+  answer = tab.bounding_box("Throw it away")
+  tab.click("Keep it")
+  tab.scroll_by(button(6), 0, tab.bounding_box(button(6)).y - answer.y)
+  wait(1s)
+  expect tab.bounding_box(button(6)).overlaps(answer)
+  tab.double_click(button(6))
+  wait(1s)
+  expect tab.is_visible("Throw it away") and tab.stored(:local, "story") == `"5000"`
+}
