@@ -28,7 +28,7 @@ li :global(.picture) { flex: 1; min-width: 0; align-self: start }
   inset: auto 0 0 auto;
   height: var(--foot);
   min-height: 0;
-  padding: 0 2px;
+  padding: 0 6px;
   border: 0;
   background: none;
   box-shadow: none;
