@@ -56,6 +56,8 @@ here". The buttons aren't in the saved picture or in "Your strip so far".
 - Your own story is never lost unasked. A finished one is shelved first. If it can't be, or if an
   unfinished one has a panel that the new story lacks, the page asks, and a no changes nothing. The
   choice in your latest panel isn't settled yet, so a difference in that alone brings no question.
+- The focus goes to the stage, and Back returns to the link. For half a second after the press the page
+  ignores the pointer, so that a double click presses nothing else.
 
 ## The rules, and how each is checked
 
@@ -100,6 +102,10 @@ These are **proved,** for every story that can be made, in site/src/rules and ap
   the author's judgment.
 - Every story reads back as itself from the text that's saved or put in a link. Writing that text,
   reading any text at all, and letting a gap pass can't panic.
+- Playing on from a panel gives just the story that you'd have by starting afresh and making the same
+  gaps and choices up to there. It has those panels of the strip and no others, and isn't finished.
+  That each button plays on from its own panel is only tested, and so is that the strip's link goes on
+  showing the same strip, whatever you do next.
 - The page never saves over a story with one that lacks any of its panels, unless it has just shelved
   that same story or the reader has agreed to lose it. That shelving really saves the strip, and
   what the question says, are only tested.
@@ -116,7 +122,10 @@ These are **only tested:**
 - The page shows what the rules give it: the age, the panel, the choices, the ruler and both lists.
 - The aim's mark on the ruler, each gap's exact length, and reaching every entry by keyboard and by
   touch. At 1400 by 900 the list, the button and the panel are in view together.
-- The ruler's dots and its "Too late to", the figures in the captions, the title and the epilogue,
+- What playing on does to the address, the ruler, the aim, the focus and the shelf, and that it asks
+  nothing when nothing would be lost. Its buttons cover no panel, and work by keyboard and by touch at
+  320 pixels wide.
+ its "Too late to", the figures in the captions, the title and the epilogue,
   whose lines are held to the events of lives that are drawn at random.
 - Saving, full or damaged storage, the shelf, links, two tabs at once, a double click, a held key,
   and fitting a phone. Four saved strips, which between them make every choice, have to go on
@@ -130,7 +139,8 @@ These are **only tested:**
 One rule is **checked as the page runs,** at each save: a tab saves only over the story that it was
 showing. If another tab has moved on unheard, the move is dropped, and the tab catches up. Browsers
 have no lock for this, so of two moves within a few milliseconds, one could still be lost. A
-browser that's killed can also lose its last minute of saves.
+browser that's killed can also lose its last minute of saves. If the dropped move was playing on, the
+page says so.
 
 ## What the brief left open
 
