@@ -64,56 +64,59 @@ here". The buttons aren't in the saved picture or in "Your strip so far".
 These are **proved,** for every story that can be made, in site/src/rules and app.stet:
 
 - Time only moves forward. Each panel is from a blink to twenty years later than the one before, and
-  no move changes an earlier panel or undoes anything that has happened.
-- The gaps add up exactly to the age of the story. Putting the age and the gaps into words is only
-  tested.
+  no gap or choice changes an earlier panel or undoes anything that has happened. Starting over and
+  playing on each make another story.
+- The gaps add up exactly to the age of the story.
 - A long gap gives the same world as two shorter ones with no choice between them, wherever it's
   cut, and so the same as any number of them.
 - Whatever you jump past resolves. An event happens at its time if it has its cause, and never
   otherwise. The strap, the flight, the courtship, the spruce's meeting with the woodcutters and
-  Arvid's life each end in just one way. That plot.stet gives the right causes is only tested.
-- Each panel shows something that changed since the one before, and nothing else that changed has a
-  greater weight. Of two events that weigh the same, it shows the earlier. An event always beats a
-  steady change, such as the season. Measuring the steady changes is only tested.
-- A gap in which Arvid dies shows his death. Next come six turning points, such as his wedding, and
-  then fifteen milestones, as listed in stakes.stet, and none loses its panel to a lesser event. Nor
-  does the landing, in a gap that ends before the dance. Beyond that, the weights are the author's
-  judgment, and only the panels of a few sample strips are tested.
-- Every other event of a gap is in its list, once, and each half of the list is in order of time. No
-  "smaller thing" outweighs one on top. That there are three on top is only tested.
+  Arvid's life each end in just one way. That each event is given the right cause is only tested.
+- Each panel shows the most consequential change since the one before, going by the weight that the
+  author gave each change. Of two events that weigh the same, it shows the earlier. An event always
+  beats a steady change, such as the season. Measuring the steady changes is only tested.
+- A gap in which Arvid dies shows his death. Next in rank come six turning points, such as his
+  wedding, and then fifteen milestones, as listed in stakes.stet. None loses its panel to an event of
+  lower rank. The landing keeps its panel in any gap that ends before the dance. The other weights are
+  the author's judgment, and only the panels of a few sample strips are tested.
+- "Meanwhile" lists each of the gap's other events once. Its top lines and its "smaller things" are
+  each in order of time, and no smaller thing outweighs a top line. That there are three top lines is
+  only tested.
 - There are at most twelve panels after the first, and the rules never refuse a gap while one is
   left.
-- Every panel after the first has a choice on offer, though it may be only humming. It has at most
-  one made, which was on offer there, and a gap makes none for you. The forecast for a gap has just
-  the choices that will be on offer after it, apart from humming. That the other choices are offered
-  when they should be is only tested.
+- Every panel after the first has a choice on offer, though it may be only humming. You can make at
+  most one of those on offer, and a gap makes none for you. That the other choices are offered when
+  they should be is only tested.
+- "In time to" goes by just the choices that will be on offer after the gap, apart from humming.
 - A choice is never offered once an event that it decides is past. There are two exceptions: the
   strap can still be saved after its second slip, and the waltz can be hummed at any time. Nobody is
   offered a choice that's made in the air once he has landed, or one of Arvid's own once he has
   died.
 - What you aim at is what you get. After an entry's gap, its event is the new panel and isn't a
   snapshot, or its choice is on offer there. That the button lets that very gap pass is only tested.
-- "Coming up" has just the events that a gap ending exactly at them would show, and just the choices,
-  apart from humming, that some gap brings on offer, each with the shortest such gap. They're in
-  order, and there are none once the panels are spent. That no line appears twice is only tested.
-- An aim holds only in the panel where it was taken, and there just if an entry with its name and gap
-  is listed. That a lost aim stays lost, and that the ruler and a reload drop it, are only tested.
+- "Coming up" lists an event just if a gap ending exactly at it would show it. It lists a choice,
+  apart from humming, just if it's on offer after some gap, and gives the shortest such gap. The
+  entries are in order, and there are none once the panels are spent. That no line appears twice is
+  only tested.
+- An aim holds only in the panel where it was taken, and only while an entry with its name and gap is
+  listed. What else drops it, and that a lost aim stays lost, are only tested.
 - Events in the same lane at the same instant share their name. Whether a name gives anything away is
   the author's judgment.
-- Every story reads back as itself from the text that's saved or put in a link. Writing that text,
-  reading any text at all, and letting a gap pass can't panic.
+- Every story reads back as itself from the text that's written for a save or a link. The rules can't
+  crash while writing that text, reading any text at all, or letting a gap pass.
 - Playing on from a panel gives just the story that you'd have by starting afresh and making the same
-  gaps and choices up to there. It has those panels of the strip and no others, and isn't finished.
-  That each button plays on from its own panel is only tested, and so is that the strip's link goes on
-  showing the same strip, whatever you do next.
-- The page never saves over a story with one that lacks any of its panels, unless it has just shelved
-  that same story or the reader has agreed to lose it. That shelving really saves the strip, and
-  what the question says, are only tested.
+  gaps and choices up to there. That each button plays on from its own panel is only tested, and so is
+  that the strip's link goes on showing the same strip, whatever you do next.
+- No panel of your story is lost unasked, and part of that is proved: before a tab saves a story that
+  lacks one of the panels it knows of, its shelving step or its asking step has said yes. That the one
+  really saves the strip, and that the other really asks you and heeds your answer, are only tested.
+  The proof doesn't cover the choice in your latest panel, a saved story that can't be read, keeping
+  the strips that are already on the shelf, or another tab's moves (see "checked as the page runs").
 
-**Where the proofs stop.** Apart from the last, they end at the values that the rules hand to the
-page. Nothing else is proved about desk.stet, and nothing about the browser's storage, the views,
-the words or the drawing. The other claims are about calls that return, and don't rule out a panic
-elsewhere, as in the drawing.
+**Where the proofs stop.** All but the last are about the answers that the rules give the page, and the
+last relies on Stet's experimental support for pages. Nothing else is proved about the controls, the
+browser's storage, the wording of ages and gaps, the captions or the drawing. A crash is ruled out only
+where the list says so.
 
 These are **only tested:**
 
@@ -125,7 +128,7 @@ These are **only tested:**
 - What playing on does to the address, the ruler, the aim, the focus and the shelf, and that it asks
   nothing when nothing would be lost. Its buttons cover no panel, and work by keyboard and by touch at
   320 pixels wide.
- its "Too late to", the figures in the captions, the title and the epilogue,
+- The ruler's dots and its "Too late to", the figures in the captions, the title and the epilogue,
   whose lines are held to the events of lives that are drawn at random.
 - Saving, full or damaged storage, the shelf, links, two tabs at once, a double click, a held key,
   and fitting a phone. Four saved strips, which between them make every choice, have to go on
