@@ -130,7 +130,13 @@ pub fn agrees_to_lose(story: Story, is_playing_on: Bool = false) -> Bool {
     )
   }
 
-  await dialog.confirm(question, detail: detail, accept: "Throw it away", decline: decline, is_destructive: true)
+  await dialog.confirm(
+    question,
+    detail: detail,
+    accept: "Throw it away",
+    decline: decline,
+    is_destructive: true,
+  )
 }
 
 // A finished strip is shelved again here, since that may have failed when it was finished.
