@@ -1,5 +1,5 @@
 import test_tabs { BoundingBox, BrowserTab, css, open_blank_tab, open_tab, wait }
-import ./reader { age, entry, finish_strip, go_to, on_stage, pass }
+import ./reader { age, aiming, entry, finish_strip, go_to, on_stage, pass }
 import ./rules/clock { year }
 
 with test_tabs
@@ -122,11 +122,6 @@ test "an empty list says so, and there's none once the panels are spent" {
   pass(tab, "20 years")
   expect tab.is_visible("0 panels left")
   expect not tab.is_visible(nothing) and not tab.is_visible("Coming up")
-}
-
-// The name of the entry that's aimed at, if any, and what the main button says.
-fn aiming(tab: BrowserTab) -> List<Text> {
-  tab.texts(css(".entry:has(input:checked) .name")) + tab.texts(css(".go .primary"))
 }
 
 test "a choice that changes how the landing goes leaves the aim on it" {

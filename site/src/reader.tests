@@ -1,6 +1,14 @@
 // What a reader does and sees, for the page tests.
-import test_tabs { BrowserTab, css, wait }
+import test_tabs { BrowserTab, css, open_blank_tab, wait }
 import ./rules/clock
+
+// A touch screen of this size, with no page yet.
+pub fn open_phone(width: Int, height: Int) -> BrowserTab {
+  tab = open_blank_tab()
+  tab.add_touch_screen()
+  tab.resize(width, height)
+  tab
+}
 
 // Picks the gap that has this name, and lets it pass.
 pub fn pass(tab: BrowserTab, name: Str) {
@@ -17,6 +25,11 @@ pub fn go_to(tab: BrowserTab, name: Str, gap: Str) {
   tab.click(entry(name))
   tab.click("Let {gap} pass")
   wait(1s)
+}
+
+// The name of the entry that's aimed at, if any, and what the main button says.
+pub fn aiming(tab: BrowserTab) -> List<Text> {
+  tab.texts(css(".entry:has(input:checked) .name")) + tab.texts(css(".go .primary"))
 }
 
 pub fn on_stage(tab: BrowserTab) -> Text {
