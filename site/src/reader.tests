@@ -10,6 +10,13 @@ pub fn open_phone(width: Int, height: Int) -> BrowserTab {
   tab
 }
 
+// Scrolls the page to have the target this far down the window, or as near as the page allows.
+pub fn scroll_to(tab: BrowserTab, target: Str, y: F64) {
+  tab.hover(css("h1"))
+  tab.scroll_by(css("h1"), 0, tab.bounding_box(target).y - y)
+  wait(1s)
+}
+
 // Picks the gap that has this name, and lets it pass.
 pub fn pass(tab: BrowserTab, name: Str) {
   rung = clock.gaps.find_where(gap => clock.gap_name(gap) == name) else panic("there's no such gap")

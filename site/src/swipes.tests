@@ -1,6 +1,7 @@
 // A finger on the ruler may be picking a gap, or only scrolling the page.
+import random
 import test_tabs { BrowserTab, css, wait }
-import ./reader { aiming, entry, on_stage, open_phone }
+import ./reader { aiming, entry, on_stage, open_phone, scroll_to }
 
 with test_tabs
 
@@ -11,8 +12,7 @@ fn open_at_ruler(width: Int, height: Int, is_aimed: Bool) -> BrowserTab {
   tab = open_phone(width, height)
   tab.visit("/")
   if is_aimed { tab.tap(entry("The landing")) }
-  tab.scroll_by(css(".coming-up h2"), 0, tab.bounding_box(lanes).y - F64(height - 180))
-  wait(1s)
+  scroll_to(tab, lanes, F64(height - 180))
   tab
 }
 
@@ -52,4 +52,42 @@ test "a tap on the ruler, or a drag along it, picks the gap under the finger and
 
   tab.finger_up()
   expect aiming(tab) == ["Let 180 days pass"]
+}
+
+test "no swipe that scrolls changes the gap or the aim, wherever it starts and however it wanders" {
+  set_time_limit(3m)
+
+  (width, height) = each((390, 700), (1024, 500))
+  var dice = random.new(width), scrolls = 0
+  tab = open_phone(width, height)
+  for part in [".lanes", ".lanes", ".lane-names", ".entries", ".go", ".go .primary"] {
+    tab.visit("/")
+    for _ in 0..6 {
+      wait(1s)
+      tab.tap(entry("The landing"))
+      scroll_to(tab, css(part), 130)
+      size = tab.bounding_box(css(part))
+      (x, y) = ((0.05 + 0.9 * dice.float()) * size.width, (0.05 + 0.9 * dice.float()) * size.height)
+      tab.finger_down(css(part), x, y)
+      before = (tab.bounding_boxes(css(".entry")), tab.value("Gap"))
+
+      // A finger often rolls sideways a little as it lands.
+      tab.finger_move(css(part), x + 24.0 * dice.float() - 12.0, y)
+      reach = if dice.below(2) == 0 { -90.0 } else { 90.0 }
+      tab.finger_move(css(part), x + reach * (1.6 * dice.float() - 0.8), y + reach)
+      if dice.below(4) == 0 { tab.cancel_touch() } else { tab.finger_up() }
+      if tab.bounding_boxes(css(".entry")) == before.0 { continue }
+      scrolls += 1
+      expect aiming(tab) == ["The landing", "Let 3.5 seconds pass"] and tab.value("Gap") == before.1
+    }
+  }
+
+  expect scrolls >= 12
+}
+
+test "the wheel over the ruler only scrolls, even once the ruler has the focus" {
+  tab = open_at_ruler(1024, 500, true)
+  tab.focus("Gap")
+  tab.scroll_by(lanes, each(0.0, 80.0), each(-80.0, 80.0))
+  expect aiming(tab) == ["The landing", "Let 3.5 seconds pass"] and tab.value("Gap") == "3"
 }
