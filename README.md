@@ -59,6 +59,11 @@ here". The buttons aren't in the saved picture or in "Your strip so far".
 - The focus goes to the stage, and Back returns to the link. For half a second after the press the page
   ignores the pointer, so that a double click presses nothing else.
 
+## Fingers, clicks and screens
+
+- Scrolling never changes the gap or the aim, even if the swipe starts on the ruler. A tap or a sideways
+  drag there picks the gap under the finger, and drops the aim.
+
 ## The rules, and how each is checked
 
 These are **proved,** for every story that can be made, in site/src/rules and app.stet:
@@ -125,6 +130,7 @@ These are **only tested:**
 - The page shows what the rules give it: the age, the panel, the choices, the ruler and both lists.
 - The aim's mark on the ruler, each gap's exact length, and reaching every entry by keyboard and by
   touch. At 1400 by 900 the list, the button and the panel are in view together.
+- That scrolling leaves the gap and the aim, for swipes drawn at random on an emulated touch screen.
 - What playing on does to the address, the ruler, the aim, the focus and the shelf, and that it asks
   nothing when nothing would be lost. Its buttons cover no panel, and work by keyboard and by touch at
   320 pixels wide.

@@ -14,10 +14,10 @@ header { display: flex; flex-wrap: wrap; gap: 2px 12px; align-items: baseline; j
   background: var(--snow);
 }
 
-.ruler:has(input:focus-visible) { outline: 3px solid var(--red); outline-offset: 2px }
+.ruler:has(:global(input:focus-visible)) { outline: 3px solid var(--red); outline-offset: 2px }
 .lane-names span { display: block; font-size: 12px; font-weight: 700; line-height: var(--lane-height); text-align: right }
 
-.lanes { position: relative; container-type: inline-size; --cell: calc(100% / var(--rungs)) }
+.lanes { position: relative; --cell: calc(100% / var(--rungs)) }
 .lane { display: grid; grid-template-columns: repeat(var(--rungs), minmax(0, 1fr)); height: var(--lane-height) }
 .lane:not(.ticks) { background: linear-gradient(var(--thread), var(--thread)) center / 100% 1px no-repeat }
 
@@ -48,12 +48,6 @@ header { display: flex; flex-wrap: wrap; gap: 2px 12px; align-items: baseline; j
   clip-path: polygon(0 0, 100% 0, 50% 100%);
   content: "";
 }
-
-input { position: absolute; inset: -14px 0 0; width: 100%; height: calc(100% + 14px); margin: 0; opacity: 0; cursor: ew-resize; touch-action: pan-y }
-
-/* A thumb that's one cell wide puts each of the slider's steps over its own cell. */
-input::-webkit-slider-thumb { width: calc(100cqw / var(--rungs)); height: 180px }
-input::-moz-range-thumb { width: calc(100cqw / var(--rungs)); height: 180px }
 
 .go { display: grid; grid-template-columns: 46px 1fr 46px; gap: 10px }
 .go .primary { white-space: normal }

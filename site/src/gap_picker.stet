@@ -1,5 +1,6 @@
 // A ruler of gaps, with a lane for each thing that's under way.
 import ./desk
+import ./gap_slider { GapSlider }
 import ./rules/changes { news }
 import ./rules/choices { Choice }
 import ./rules/clock {
@@ -40,7 +41,6 @@ pub view GapPicker() {
   </section>
 }
 
-// The slider is stretched unseen over the lanes, so they can be dragged along or moved with keys.
 view Ruler() {
   <div
     class="ruler"
@@ -74,19 +74,7 @@ view Ruler() {
       <div class="skipped"></div>
       <div class="cursor"></div>
       if desk.aimed_at is not none { <div class="aim"></div> }
-      // A press on the cell that the slider is already at has no input event, but drops the aim
-      // too.
-      <input
-        type="range"
-        aria-label="Gap"
-        aria-valuetext={gap_name(desk.gap)}
-        min="0"
-        max={gaps.size - 1}
-        value={desk.rung}
-        on.input={desk.set_rung(value)}
-        on.click={desk.set_rung(desk.rung)}
-        on.keydown.enter={if not event.repeat { desk.jump() }}
-      />
+      <GapSlider/>
     </div>
   </div>
 }

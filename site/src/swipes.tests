@@ -54,6 +54,28 @@ test "a tap on the ruler, or a drag along it, picks the gap under the finger and
   expect aiming(tab) == ["Let 180 days pass"]
 }
 
+test "a mouse drags the ruler past either end, and lets go of it there" {
+  tab = open_at_ruler(1024, 500, true)
+  width = tab.bounding_box(lanes).width
+  (end, gap) = each((-20.0, "a blink"), (width + 20.0, "20 years"))
+  tab.point_at(lanes, 17.5 * width / 31.0, 12)
+  tab.pointer_down()
+  expect aiming(tab) == ["Let 1 day pass"]
+  tab.point_at(lanes, end, -60)
+  tab.pointer_up()
+  tab.point_at(lanes, width / 2.0, 12)
+  expect aiming(tab) == ["Let {gap} pass"] and tab.is_focused("Gap")
+}
+
+test "a finger can nudge the ruler by a single cell" {
+  tab = open_at_ruler(390, 700, true)
+  cell = tab.bounding_box(lanes).width / 31.0
+  tab.finger_down(lanes, 16.5 * cell, 12)
+  tab.finger_move(lanes, 17.5 * cell, 12)
+  tab.finger_up()
+  expect aiming(tab) == ["Let 1 day pass"]
+}
+
 test "no swipe that scrolls changes the gap or the aim, wherever it starts and however it wanders" {
   set_time_limit(3m)
 
@@ -74,7 +96,8 @@ test "no swipe that scrolls changes the gap or the aim, wherever it starts and h
       // A finger often rolls sideways a little as it lands.
       tab.finger_move(css(part), x + 24.0 * dice.float() - 12.0, y)
       reach = if dice.below(2) == 0 { -90.0 } else { 90.0 }
-      tab.finger_move(css(part), x + reach * (1.6 * dice.float() - 0.8), y + reach)
+      slant = dice.float() * if size.x + x < F64(width / 2) { 72.0 } else { -72.0 }
+      tab.finger_move(css(part), x + slant, y + reach)
       if dice.below(4) == 0 { tab.cancel_touch() } else { tab.finger_up() }
       if tab.bounding_boxes(css(".entry")) == before.0 { continue }
       scrolls += 1
