@@ -1,13 +1,8 @@
 import test_tabs { BrowserTab, css, open_blank_tab, open_tab, wait }
-import ./reader { age, entry, finish_strip, go_to, on_stage, pass }
+import ./reader { age, courtship, entry, finish_strip, go_to, on_stage, pass, wedding }
 import ./rules/clock { year }
 
 with test_tabs
-
-const courtship =
-  "100-reach_for_strap.100-find_liv.3800-ask_to_dance.21596000-long_way_home.40154400000-propose"
-
-const wedding = "/?strip={courtship}.65664000000.100.100.100.100.100.100.end"
 
 fn button(panel: Int) -> Text { "Play on from here, panel {panel}" }
 

@@ -2,6 +2,11 @@
 import test_tabs { BrowserTab, css, open_blank_tab, wait }
 import ./rules/clock
 
+pub const courtship =
+  "100-reach_for_strap.100-find_liv.3800-ask_to_dance.21596000-long_way_home.40154400000-propose"
+
+pub const wedding = "/?strip={courtship}.65664000000.100.100.100.100.100.100.end"
+
 // A touch screen of this size, with no page yet.
 pub fn open_phone(width: Int, height: Int) -> BrowserTab {
   tab = open_blank_tab()
