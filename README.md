@@ -56,13 +56,15 @@ here". The buttons aren't in the saved picture or in "Your strip so far".
 - Your own story is never lost unasked. A finished one is shelved first. If it can't be, or if an
   unfinished one has a panel that the new story lacks, the page asks, and a no changes nothing. The
   choice in your latest panel isn't settled yet, so a difference in that alone brings no question.
-- The focus goes to the stage, and Back returns to the link. For half a second after the press the page
-  ignores the pointer, so that a double click presses nothing else.
+- The focus goes to the stage, and Back returns to the link.
 
 ## Fingers, clicks and screens
 
 - Scrolling never changes the gap or the aim, even if the swipe starts on the ruler. A tap or a sideways
   drag there picks the gap under the finger, and drops the aim.
+- The second half of a double click presses nothing but what the first half pressed, and never lets a
+  second gap pass. It's any press within half a second of a click, and within 8 pixels of it, or 32 for a
+  finger or a pen. So two quick clicks on − or + take two steps. The keys are never held back.
 
 ## The rules, and how each is checked
 
@@ -131,12 +133,13 @@ These are **only tested:**
 - The aim's mark on the ruler, each gap's exact length, and reaching every entry by keyboard and by
   touch. At 1400 by 900 the list, the button and the panel are in view together.
 - That scrolling leaves the gap and the aim, for swipes drawn at random on an emulated touch screen.
+- That a double click does what one click does, on each button that changes the page.
 - What playing on does to the address, the ruler, the aim, the focus and the shelf, and that it asks
   nothing when nothing would be lost. Its buttons cover no panel, and work by keyboard and by touch at
   320 pixels wide.
 - The ruler's dots and its "Too late to", the figures in the captions, the title and the epilogue,
   whose lines are held to the events of lives that are drawn at random.
-- Saving, full or damaged storage, the shelf, links, two tabs at once, a double click, a held key,
+- Saving, full or damaged storage, the shelf, links, two tabs at once, a held key,
   and fitting a phone. Four saved strips, which between them make every choice, have to go on
   reading the same, and no choice's time on offer may narrow.
 - The drawing. Every event's picture is drawn to the end without an error, and a few are checked by

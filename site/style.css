@@ -27,8 +27,6 @@ html, body { background: var(--paper); color: var(--ink) }
 
 .page { background: none; color: var(--ink); max-width: 1240px; margin: 0 auto; padding: 18px clamp(12px, 3vw, 32px) 56px }
 
-.settling { pointer-events: none; user-select: none }
-
 .page > header {
   display: flex;
   flex-wrap: wrap;

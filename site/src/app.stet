@@ -2,6 +2,7 @@ import router
 import widgets/dialog
 import widgets/toasts
 import ./desk
+import ./double_click { guard_against_double_clicks }
 import ./reading { Reading }
 import ./rules/clock
 import ./rules/script
@@ -30,7 +31,7 @@ fn finished_story(text: Str) -> Story? {
 }
 
 view Page() {
-  <div class="page light" class.settling={desk.settle.running}>
+  <div class="page light" on.mount={guard_against_double_clicks()}>
     <header>
       <h1>"The Gap " <span>"Between"</span> " Panels"</h1>
       if @linked_story is none and not desk.story.is_finished { <Progress/> }

@@ -1,5 +1,5 @@
 import test_tabs { BoundingBox, BrowserTab, css, open_blank_tab, open_tab, wait }
-import ./reader { age, aiming, entry, finish_strip, go_to, on_stage, pass }
+import ./reader { age, aiming, click_afresh, entry, finish_strip, go_to, on_stage, pass }
 import ./rules/clock { year }
 
 with test_tabs
@@ -195,7 +195,7 @@ test "another tab's choices and panels count, even while this one is hidden" {
     ("Splint the little spruce", ["Reach for the strap", "Let it be"], false),
     ("Reach for the strap", ["Hum the old waltz", "Let 0.5 seconds pass"], false),
   ] {
-    tab.click(entry(name))
+    click_afresh(tab, entry(name))
     aimed = aiming(tab)
     if is_hidden { tab.hide() }
     for move in moves {
@@ -277,7 +277,7 @@ test "at 1400 by 900 the list, the button and the panel are all in view together
   tab.resize(1400, 900)
   list = tab.bounding_box(css(".entries"))
   for name in ["The landing", "A wedding", "Replace a rotten plank"] {
-    tab.click(entry(name))
+    click_afresh(tab, entry(name))
     expect is_aim_in_view(tab, 900) and tab.bounding_box(css(".entries")) == list
     for part in ["#stage", ".entries", ".ruler", ".go .primary", ".outlook"] {
       expect is_between(tab.bounding_box(css(part)), 0, 900)

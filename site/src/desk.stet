@@ -149,19 +149,10 @@ pub fn start_again() {
   }
 }
 
-// Playing on puts other controls under the pointer, such as the main button or "Throw it away". So
-// the page ignores the pointer while this runs, which is as long as a slow double click takes.
-pub action settle() {
-  restart if running
-
-  await sleep(500ms)
-}
-
 // Makes a finished strip the reader's own story, up to and including the panel at `index`.
 pub action play_on(strip: Story, index: Int) {
   skip if running
 
-  settle()
   (seen, next) = (copy @story, strip.up_to(index))
   is_kept = seen.leads_to(next) or (seen.is_finished and shelve(seen))
   if not (is_kept or await agrees_to_lose(seen, is_playing_on: true)) { return }

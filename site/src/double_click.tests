@@ -61,7 +61,7 @@ type Pointer = mouse | finger
 
 // Presses whatever is at a point of the window.
 fn press_at(tab: BrowserTab, x: F64, y: F64, pointer: Pointer, held: Duration = 0s) {
-  page = css("html")
+  page = css(if tab.count(css("dialog")) > 0 { "dialog" } else { "html" })
   corner = tab.bounding_box(page)
   if pointer == :finger {
     tab.finger_down(page, x - corner.x, y - corner.y)

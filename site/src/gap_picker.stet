@@ -34,7 +34,9 @@ pub view GapPicker() {
     <Ruler/>
     <div class="go">
       <button aria-label="Shorter" on.click={desk.set_rung(desk.rung - 1)}>"−"</button>
-      <button class="primary" on.click={desk.jump()}>"Let {gap_name(desk.gap)} pass"</button>
+      <button class="primary" data-once on.click={desk.jump()}>
+        "Let {gap_name(desk.gap)} pass"
+      </button>
       <button aria-label="Longer" on.click={desk.set_rung(desk.rung + 1)}>"+"</button>
     </div>
     <Outlook/>

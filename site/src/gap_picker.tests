@@ -1,5 +1,5 @@
 import test_tabs { BrowserTab, css, open_tab, wait }
-import ./reader { age, entry, pass }
+import ./reader { age, click_afresh, entry, pass }
 
 with test_tabs
 
@@ -131,10 +131,10 @@ test "the outlook speaks of the very gap that's aimed at, and not of the nearest
     "Memorize the view",
   ]
   expect tab.texts(css(".too-late > *")) == ["Grin for the camera", "Stick out your tongue"]
-  tab.click(entry("Shout something"))
+  click_afresh(tab, entry("Shout something"))
   expect tab.texts(css(".too-late > *"))
     == ["Grin for the camera", "Find Liv in the crowd", "Stick out your tongue"]
-  tab.click(entry("Memorize the view"))
+  click_afresh(tab, entry("Memorize the view"))
   tab.press_in("Gap", "enter")
   wait(1s)
   expect age(tab) == "1.1 seconds"
@@ -164,7 +164,7 @@ test "the ruler marks an aim where it falls among the ticks" {
     ("The landing", 6.25),
     ("Replace a rotten plank", 29.6),
   ] {
-    tab.click(entry(name))
+    click_afresh(tab, entry(name))
     wait(200ms)
     (mark, lanes) = (tab.bounding_box(css(".aim")), tab.bounding_box(css(".lanes")))
     expect (mark.x + mark.width / 2.0 - lanes.x - (rung + 0.5) * lanes.width / 31.0).abs() < 1.0

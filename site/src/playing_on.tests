@@ -1,5 +1,7 @@
 import test_tabs { BrowserTab, css, open_blank_tab, open_tab, wait }
-import ./reader { age, courtship, entry, finish_strip, go_to, on_stage, pass, wedding }
+import ./reader {
+  age, click_afresh, courtship, entry, finish_strip, go_to, on_stage, pass, wedding,
+}
 import ./rules/clock { year }
 
 with test_tabs
@@ -107,7 +109,7 @@ test "playing on from one's own strip shelves the new one only if it differs" {
   finish_strip(tab)
   expect tab.count(css(".shelf a")) == 2
   for place, shelved_age in ["20 years, 1.1 seconds", "1.2 seconds"] {
-    tab.click(css(".shelf li:nth-child({place + 1}) a"))
+    click_afresh(tab, css(".shelf li:nth-child({place + 1}) a"))
     expect tab.texts(css(".title-card h2 + p")) == [shelved_age]
   }
 

@@ -32,6 +32,13 @@ pub fn pass(tab: BrowserTab, name: Str) {
 
 pub fn entry(name: Str) -> Text { css(".entry .name", text: name) }
 
+// A click scrolls its target into view, which may put it just where the last one was. Without the
+// pause, the two would be a double click.
+pub fn click_afresh(tab: BrowserTab, target: Str) {
+  wait(600ms)
+  tab.click(target)
+}
+
 // Aims at an entry of "Coming up", and presses the button, which has to name this gap.
 pub fn go_to(tab: BrowserTab, name: Str, gap: Str) {
   tab.click(entry(name))

@@ -41,11 +41,10 @@ view Panels(story: Story, sharpness: F64) {
       </span>
       <Picture story={story} index={index} sharpness={sharpness}/>
       if story.is_finished and index > 0 {
-        // The second half of a double click on Finish, or on the shelf, may land here.
         <button
           class="play-on"
           aria-label="Play on from here, panel {index + 1}"
-          on.click={if event.click_count < 2 { desk.play_on(story, index) }}
+          on.click={desk.play_on(story, index)}
         >
           "Play on from here"
         </button>
