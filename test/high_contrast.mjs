@@ -1,7 +1,7 @@
 #!/usr/bin/env node
 // With forced colors, the browser drops the page's backgrounds. This looks at what's left.
 import assert from "node:assert/strict"
-import { withTab } from "./lib/chromium.mjs"
+import { wedding, withTab } from "./lib/chromium.mjs"
 
 const paint = (tab, scheme) => tab.send("Emulation.setEmulatedMedia", {
   features: [
@@ -54,15 +54,76 @@ async function expectTheMarks(tab, scheme) {
   await expectAll(false, ".entry:has(+ .entry :checked)", 0.6)
 }
 
+// A mark is an element with no words in it, and a state is a checked control or a class that only some
+// of a row have. This takes away one of each kind in turn, and lists those whose loss can be seen.
+async function visibleMarks(tab) {
+  const names = await tab.run(() => {
+    const name = element => [element.localName, ...element.classList].join(".")
+    window.marks = new Map()
+    const add = (element, suffix, toggle) => {
+      const key = `${name(element.parentElement)} > ${name(element)}${suffix}`
+      if (!marks.has(key)) marks.set(key, { element: element.closest("label") ?? element, toggle })
+    }
+
+    for (const element of document.querySelectorAll(".page *")) {
+      if (!element.checkVisibility({ opacityProperty: true })) continue
+      if (element.textContent == "") {
+        add(element, "", isOn => element.style.visibility = isOn ? "" : "hidden")
+      }
+
+      if (element.checked) add(element, ":checked", isOn => element.checked = isOn)
+      for (const state of element.classList) {
+        if (element.parentElement.querySelector(`:scope > ${element.localName}:not(.${state})`)) {
+          add(element, ` as ${state}`, isOn => element.classList.toggle(state, isOn))
+        }
+      }
+    }
+
+    return [...marks.keys()]
+  })
+
+  const visible = []
+  for (const name of names) {
+    const box = await tab.run(name => {
+      marks.get(name).element.scrollIntoView({ block: "nearest" })
+      const { x, y, width, height } = marks.get(name).element.getBoundingClientRect()
+      return { x: x + scrollX, y: y + scrollY, width: Math.max(width, 1), height: Math.max(height, 1) }
+    }, name)
+
+    const before = await tab.screenshot(box)
+    await tab.run(name => void marks.get(name).toggle(false), name)
+    if (await tab.screenshot(box) != before) visible.push(name)
+    await tab.run(name => void marks.get(name).toggle(true), name)
+  }
+
+  return visible
+}
+
+async function expectNothingLost(tab) {
+  await paint(tab, "ordinary")
+  const ordinary = await visibleMarks(tab)
+  assert(ordinary.length > 0)
+  for (const scheme of ["light", "dark"]) {
+    await paint(tab, scheme)
+    const forced = await visibleMarks(tab)
+    assert.deepEqual(ordinary.filter(name => !forced.includes(name)), [], `these are lost in ${scheme} forced colors`)
+  }
+}
+
 await withTab([], async tab => {
   await tab.visit("/")
   for (const control of ["Shorter", "Shorter", "Shorter", "Let a blink pass", "Grin for the camera", "The landing"]) {
     await tab.click(control)
   }
 
+  await expectNothingLost(tab)
+  await tab.run(() => scrollTo(0, 0))
   await tab.run(() => document.querySelector(".entry:has(:checked)").scrollIntoView({ block: "center", container: "nearest" }))
   for (const scheme of ["light", "dark"]) {
     await paint(tab, scheme)
     await expectTheMarks(tab, scheme)
   }
+
+  await tab.visit(wedding)
+  await expectNothingLost(tab)
 })
