@@ -19,7 +19,7 @@ browser.
 It's written in Stet, whose pages are experimental. It has been tried only in Chromium.
 
     stet run --watch    # serves it at http://127.0.0.1:8080, and needs Node 22.15 or later
-    stet test           # the page tests need Chromium
+    stet test --scripts # the page tests and the scripts in test/ need Chromium
     stet prove
 
 ## Aiming
@@ -65,6 +65,8 @@ here". The buttons aren't in the saved picture or in "Your strip so far".
 - The second half of a double click presses nothing but what the first half pressed, and never lets a
   second gap pass. It's any press within half a second of a click, and within 8 pixels of it, or 32 for a
   finger or a pen. So two quick clicks on − or + take two steps. The keys are never held back.
+- In high contrast, the ruler's bars have the reader's highlight color, and its dots and the aim's mark
+  have the color of text. The selected choice and entry are inverted, and spent panels are filled in.
 
 ## The rules, and how each is checked
 
@@ -134,6 +136,7 @@ These are **only tested:**
   touch. At 1400 by 900 the list, the button and the panel are in view together.
 - That scrolling leaves the gap and the aim, for swipes drawn at random on an emulated touch screen.
 - That a double click does what one click does, on each button that changes the page.
+- That the page's marks and selections show in high contrast, light and dark, as Chromium emulates it.
 - What playing on does to the address, the ruler, the aim, the focus and the shelf, and that it asks
   nothing when nothing would be lost. Its buttons cover no panel, and work by keyboard and by touch at
   320 pixels wide.

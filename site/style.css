@@ -147,3 +147,21 @@ dialog, .toast { border: 2px solid var(--ink); border-radius: 0; background: var
   .pips { gap: 2px }
   .pips i { width: 8px }
 }
+
+/* Forced colors drop every background. So whatever is drawn as one opts out, and takes the reader's own inks. */
+@media (forced-colors: active) {
+  .pips, .choice, .entry, .key, .lanes {
+    --ink: CanvasText;
+    --soft-ink: CanvasText;
+    --red: CanvasText;
+    --snow: Canvas;
+    --cream: Canvas;
+    forced-color-adjust: none;
+    color: var(--ink);
+  }
+
+  [data-thread] { --thread: Highlight }
+  .choice input:not(:checked) { background: none }
+  .choice input:checked { background: var(--snow) }
+  button.primary { border-width: 4px }
+}

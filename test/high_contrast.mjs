@@ -3,12 +3,16 @@
 import assert from "node:assert/strict"
 import { wedding, withTab } from "./lib/chromium.mjs"
 
-const paint = (tab, scheme) => tab.send("Emulation.setEmulatedMedia", {
-  features: [
-    { name: "forced-colors", value: scheme == "ordinary" ? "none" : "active" },
-    { name: "prefers-color-scheme", value: scheme == "dark" ? "dark" : "light" },
-  ],
-})
+async function paint(tab, scheme) {
+  // A color that's still fading would make any two pictures differ.
+  await tab.run(() => document.styleSheets[0].insertRule("* { transition: none !important }", document.styleSheets[0].cssRules.length))
+  await tab.send("Emulation.setEmulatedMedia", {
+    features: [
+      { name: "forced-colors", value: scheme == "ordinary" ? "none" : "active" },
+      { name: "prefers-color-scheme", value: scheme == "dark" ? "dark" : "light" },
+    ],
+  })
+}
 
 // The color on the screen at one point of each match. The point is `x` of the way across it, and `y`
 // pixels below its middle.
@@ -32,9 +36,9 @@ async function expectTheMarks(tab, scheme) {
   const expectAll = async (isInked, ...point) =>
     assert.deepEqual(new Set(await inked(...point)), new Set([isInked]), `${scheme}: ${point}`)
 
-  // A bar is taller than a dot, and a dot is thicker than the lane's line.
+  // A bar is taller than a dot, and a dot is thicker than the lane's line. One dot's right half is under the aim.
   await expectAll(true, ".cell.chance", 0.25, -6)
-  await expectAll(true, ".cell.event", 0.5, -2)
+  await expectAll(true, ".cell.event", 0.4, -2)
 
   // These are beyond the stretch that's skipped, which is hatched, and the aim's mark.
   const far = ".lane > .cell:nth-child(n + 9)"

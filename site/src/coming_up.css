@@ -56,3 +56,8 @@ input { width: 11px; height: 11px; margin: 0; border: 0; border-radius: 0; outli
   .entry { grid-template-columns: 11px minmax(0, 1fr) 40px 72px; gap: 0 6px; padding-inline: 6px }
   .gap { font-size: 12px }
 }
+
+@media (forced-colors: active) {
+  .entry:has(:checked) { --thread: var(--snow) }
+  .entry:has(:checked:focus-visible) { outline: 2px solid var(--snow); outline-offset: -4px }
+}

@@ -64,3 +64,10 @@ dd em, .too-late span { color: var(--soft-ink) }
   .ruler { gap: 5px; padding-left: 5px }
   .ticks span { font-size: 9.5px }
 }
+
+@media (forced-colors: active) {
+  dd span::before { forced-color-adjust: none }
+  .key { --thread: Highlight }
+  .event::after { box-shadow: 0 0 0 2px var(--snow) }
+  .skipped { background: repeating-linear-gradient(-45deg, transparent 0 4px, color-mix(in srgb, var(--ink) 25%, transparent) 4px 5px) }
+}

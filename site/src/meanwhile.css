@@ -5,3 +5,7 @@ li { position: relative; margin: 0; padding-left: 16px }
 li::before { position: absolute; top: 6px; left: 0; width: 9px; height: 9px; border-radius: 50%; background: var(--thread); content: "" }
 details { margin: 0; padding: 0; border: 0 }
 summary { width: fit-content; padding: 0; color: var(--soft-ink); font-weight: 400; cursor: pointer }
+
+@media (forced-colors: active) {
+  li::before { forced-color-adjust: none }
+}
