@@ -26,9 +26,13 @@ async function changed(tab, before) {
 }
 
 async function reset(tab) {
-  await tab.run(() => void (window.wiped = new Promise(resolve => addEventListener("contextlost", () => resolve(), true))))
+  await tab.run(() => {
+    window.isWiped = false
+    addEventListener("contextlost", () => isWiped = true, true)
+  })
+
   await tab.toBrowser("Browser.crashGpuProcess")
-  await tab.run(() => wiped)
+  assert(await becomesTrue(() => tab.run(() => isWiped)), "the reset wiped no canvas")
 }
 
 async function expectToComeBack(tab, count) {
@@ -49,3 +53,20 @@ await withTab(canvasesOnGpu, async tab => {
   for (const control of ["Shorter", "Shorter", "Shorter", "Let a blink pass", "Let a blink pass"]) await tab.click(control)
   await expectToComeBack(tab, 4)
 })
+
+// Whatever the reader is doing at the time, and at a second reset too, every canvas on the page ends up
+// as a reload would draw it.
+for (const moves of [["Let 0.5 seconds pass"], ["Hum the old waltz"], ["Start over", "Throw it away"]]) {
+  await withTab(canvasesOnGpu, async tab => {
+    await tab.visit("/")
+    await tab.click("Let 0.5 seconds pass")
+    await reset(tab)
+    for (const move of moves) await tab.click(move)
+    assert(await becomesTrue(() => tab.run(() =>
+      [...document.querySelectorAll("canvas")].every(canvas => !canvas.getContext("2d").isContextLost()))))
+    const after = await pictures(tab)
+    await expectToComeBack(tab, after.length)
+    await tab.visit("/")
+    assert.deepEqual(await changed(tab, after), [], `these canvases are stale after ${moves}`)
+  })
+}
