@@ -67,6 +67,7 @@ here". The buttons aren't in the saved picture or in "Your strip so far".
   finger or a pen. So two quick clicks on − or + take two steps. The keys are never held back.
 - In high contrast, the ruler's bars have the reader's highlight color, and its dots and the aim's mark
   have the color of text. The selected choice and entry are inverted, and spent panels are filled in.
+- After the browser resets its graphics, every panel is drawn again.
 
 ## The rules, and how each is checked
 
@@ -137,6 +138,7 @@ These are **only tested:**
 - That scrolling leaves the gap and the aim, for swipes drawn at random on an emulated touch screen.
 - That a double click does what one click does, on each button that changes the page.
 - That the page's marks and selections show in high contrast, light and dark, as Chromium emulates it.
+- That the panels come back after a reset, which is forced on a GPU that's emulated in software.
 - What playing on does to the address, the ruler, the aim, the focus and the shelf, and that it asks
   nothing when nothing would be lost. Its buttons cover no panel, and work by keyboard and by touch at
   320 pixels wide.

@@ -10,9 +10,12 @@ pub view Picture(story: Story, index: Int, sharpness: F64) {
   var canvas: HTMLCanvasElement? = none
   live panel = story.panels.get(index)
 
+  // When the browser resets its graphics, it gives the canvas back blank.
+  var resets = 0
+
   task paint {
     run while @canvas is not none and @panel is not none
-    restart on @panel
+    restart on @panel, @resets
 
     context = @canvas?.get_context("2d") else return
     context.reset()
@@ -26,6 +29,9 @@ pub view Picture(story: Story, index: Int, sharpness: F64) {
     height={height * sharpness}
     role="img"
     aria-label={transcript(story, index)}
-    on.mount={@canvas = element}
+    on.mount={
+      @canvas = element
+      element.on_contextrestored(_ => @resets += 1)
+    }
   ></canvas>
 }
