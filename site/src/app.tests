@@ -1,5 +1,6 @@
 import test_tabs { css, open_tab }
-import ./reader { age, on_stage, pass }
+import ./reader { age, on_stage, pass, wedding }
+import ./rules/clock { year }
 import ./rules/events { Event }
 import ./words/captions { event_caption }
 
@@ -96,4 +97,28 @@ test "nothing that a reader does at random breaks the page" {
   set_time_limit(2m)
 
   open_tab("/").run_random_steps(80)
+}
+
+test "an event is a snapshot if its season is over, and not while it lasts" {
+  set_time_limit(2m)
+
+  (closed, married) = (event_caption(:hill_closes), event_caption(:marries_the_dentist))
+  (gaps, words) = each(
+    ("20 years, 10 years", "A snapshot from 2 years ago. {closed}"),
+    ("3 years, 1 year", "A snapshot from 235 days ago. {married}"),
+    ("3 years, 180 days", Text(married)),
+    ("180 days, 30 days", "A snapshot from 10 days ago. {event_caption(:limps)}"),
+    ("180 days, 14 days, 14 days", Text(event_caption(:limps))),
+  )
+  tab = open_tab("/")
+  for gap in gaps.split_text(", ") { pass(tab, gap) }
+  expect on_stage(tab) == words
+}
+
+test "an old link's event is a snapshot just if it's out of season" {
+  tab = open_tab(wedding)
+  expect tab.name_of(css(".finished li:nth-child(8) canvas")) == event_caption(:wedding)
+  tab.visit("/?strip={20 * year}.{10 * year}.{"100.".repeat(10)}end")
+  expect tab.name_of(css(".finished li:nth-child(4) canvas"))
+    == "A snapshot from 2 years ago. The ramp is found to be mostly paint. The hill is closed."
 }

@@ -68,6 +68,12 @@ test "a snapshot keeps the season that it was taken in" {
   expect color(tab, 80, 262) == grass and color(tab, 340, 345) == white
 }
 
+test "a summer's event that's reached in winter is laid over the snow" {
+  tab = open_tab("/")
+  show(tab, "{20 * year}.{10 * year}")
+  expect color(tab, 80, 262) == grass and color(tab, 340, 345) == white
+}
+
 test "Arvid speaks while he lives, and someone else does after that" {
   tab = open_tab("/")
   show(tab, "{20 * year}.{20 * year}-hum")
