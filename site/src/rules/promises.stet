@@ -4,6 +4,7 @@ import ./choices { Choice }
 import ./events { Event }
 import ./story { Story }
 import ./history { is_exception, leading_up_to }
+import ./measures { season }
 import ./world { World }
 
 // Whether no two of the ways have happened, and one has unless another is still to come.
@@ -88,4 +89,12 @@ pub proof fn a_choice_suits_its_moment(world: World, choice: Choice) {
 pub proof fn every_panel_after_the_first_has_a_choice(story: Story, index: Int) {
   require 0 < index < story.panels.size
   claim story.panels[index].world.choices().size > 0
+}
+
+// `moment_shown` is the world that a panel's picture is drawn from.
+pub proof fn only_a_snapshot_is_out_of_season(story: Story, index: Int) {
+  require 0 <= index < story.panels.size and not story.panels[index].is_late()
+  claim if story.moment_shown(index) returns moment {
+    season(moment) == season(story.panels[index].world)
+  }
 }

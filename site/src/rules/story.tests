@@ -1,4 +1,4 @@
-import ./clock { gaps }
+import ./clock { day, gaps }
 
 test "twelve blinks make a story of 1.2 seconds, and there's no thirteenth" {
   var story = Story()
@@ -72,4 +72,27 @@ test "a story leads to one with another choice in its latest panel, but not in a
   expect reaching.jump(blink) and reaching.choose(:reach_for_strap) and reaching.jump(blink)
   expect grinning.leads_to(reaching) and not reaching.leads_to(grinning)
   expect grinning.jump(blink) and not grinning.leads_to(reaching)
+}
+
+// Counts from the takeoff, which is in winter, as 0.
+fn season_number(time: Int) -> Int {
+  [60, 120, 210, 280].count(first => first <= time / day % 365) % 4
+}
+
+test "a snapshot is an event that's stale or out of season, and no other" (picks: [u8; 12]) {
+  var story = Story()
+  for pick in picks {
+    // These are the gaps from 14 days up, since the shorter seldom reach another season.
+    expect story.jump(gaps[20 + Int(pick) % 11])
+    (panel, now) = (story.latest(), story.age())
+    then = if panel.shown is :event(event) { event.at } else { now }
+    is_stale = now - then > 2 * year or (now - then > 3 * second and 4 * (now - then) > now)
+    expect panel.is_late() == (is_stale or season_number(then) != season_number(now))
+  }
+}
+
+test "a winter's event is still in season the winter after" {
+  var story = Story()
+  expect story.jump(18 * year) and story.jump(2 * year)
+  expect story.latest().shown == :event(:gray_hair) and not story.latest().is_late()
 }
