@@ -9,7 +9,8 @@ strip is about one second. Spend them on decades and it outlasts him.
    chance to act, and a dot is something that happens. Drag it, or use the arrow keys and Enter.
    Or **aim at a moment** in "Coming up", which picks the exact gap for you.
 2. **Let the time pass.** The new panel shows the biggest thing that changed. If you missed it by a
-   long way, you get a snapshot of it, over the valley as it is now. The rest is listed underneath.
+   long way, or arrive in another season, you get a snapshot of it, over the valley as it is now. The
+   rest is listed underneath.
 3. **Make one small choice,** or let it be. You can change your mind until you move on.
 
 A finished strip can be saved as a picture or shared as a link, and you can play on from one of its
@@ -89,6 +90,8 @@ These are **proved,** for every story that can be made, in site/src/rules and ap
   wedding, and then fifteen milestones, as listed in stakes.stet. None loses its panel to an event of
   lower rank. The landing keeps its panel in any gap that ends before the dance. The other weights are
   the author's judgment, and only the panels of a few sample strips are tested.
+- A panel that isn't a snapshot is drawn from a moment in the same season as your arrival. Which other
+  panels are snapshots is only tested, and so are the seasons' dates and that a picture looks its season.
 - "Meanwhile" lists each of the gap's other events once. Its top lines and its "smaller things" are
   each in order of time, and no smaller thing outweighs a top line. That there are three top lines is
   only tested.
@@ -165,6 +168,8 @@ page says so.
 - The first panel has no choice, since nobody has arrived in it. "Let it be" is allowed in the others.
 - Everything that can happen has a fixed time, and the choices decide which things do.
 - Of two changes with the same weight, the earlier is shown.
+- Seasons go by name, so an event from last winter is in season this winter. It's still a snapshot if
+  it's over three seconds old, and older than either two years or a quarter of the story.
 - A strip always has all thirteen panels. There's no undo, though you can start over, or finish and
   play on from an earlier panel.
 - A saved story that can't be read gives way to a new one, and a damaged strip is left off the shelf.

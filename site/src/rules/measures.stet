@@ -24,7 +24,9 @@ pub table light_at(hour_of_day: Int) -> Light {
   else     => :night
 }
 
-pub fn season(world: World) -> Season { season_on(world.now % year / day) }
+pub fn season_at(time: Int) -> Season { season_on(time % year / day) }
+
+pub fn season(world: World) -> Season { season_at(world.now) }
 
 // The takeoff is at two in the afternoon.
 pub fn light(world: World) -> Light { light_at((14 + world.now / hour) % 24) }

@@ -2,6 +2,7 @@
 import ./changes { Change, headline, is_most_consequential }
 import ./choices { Choice }
 import ./clock { Gap, blink, second, year }
+import ./measures { season, season_at }
 import ./world { World }
 
 // The takeoff, and twelve more.
@@ -33,8 +34,12 @@ pub fn Panel.lateness(self) -> Int {
   if @shown is :event(event) { @world.now - event.at } else { 0 }
 }
 
-// Whether the reader has missed the event. The older the story is, the longer its news stays fresh.
-pub fn Panel.is_late(self) -> Bool { @lateness() > (@world.now / 4).clamp(3 * second, 2 * year) }
+// Whether the reader has missed the event. The older the story is, the longer its news stays fresh,
+// though never into another season.
+pub fn Panel.is_late(self) -> Bool {
+  @lateness() > (@world.now / 4).clamp(3 * second, 2 * year)
+    or season_at(@world.now - @lateness()) != season(@world)
+}
 
 spec fn follows(earlier: Panel, later: Panel) -> Bool {
   blink <= later.gap <= 20 * year
