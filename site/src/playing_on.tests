@@ -200,6 +200,32 @@ test "a finished strip that can't be shelved is cut back only if the reader says
   expect tab.texts(css("#title, .age")) == [shown]
 }
 
+const blinks = "100.".repeat(12) + "end"
+
+// This address, for a reader whose finished strip wouldn't fit on the shelf.
+fn open_over_unshelved(address: Str) -> BrowserTab {
+  tab = open_blank_tab()
+  tab.store(:local, "story", "\"{blinks}\"")
+  tab.set_storage_full(true)
+  tab.visit(address)
+  tab
+}
+
+test "keeping a finished strip from a friend's link shows it, and Back returns to the link" {
+  tab = open_over_unshelved(wedding)
+  for _ in 0..2 {
+    play_on(tab, 3)
+    tab.click("Keep it")
+    wait(1s)
+    expect tab.texts(css("#title")) == ["About One Second"] and tab.is_focused(css("#title"))
+    tab.click("Copy a link")
+    expect (tab.copied() else "").ends_with("/?strip={blinks}")
+    tab.back()
+    expect tab.texts(css("#title")) == ["Arvid and Liv"] and tab.address() == wedding
+    expect tab.stored(:local, "story") == "\"{blinks}\""
+  }
+}
+
 test "playing on drops the aim and resets the ruler, even in the very same panel" {
   tab = open_blank_tab()
   tab.store(:local, "shelf", `{"scripts":["` + "100.".repeat(12) + `end"]}`)
