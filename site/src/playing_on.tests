@@ -1,4 +1,4 @@
-import test_tabs { BrowserTab, css, open_blank_tab, open_tab, wait }
+import test_tabs { BrowserTab, becomes_true, css, open_blank_tab, open_tab, wait }
 import ./reader {
   age, click_afresh, courtship, entry, finish_strip, go_to, on_stage, pass, wedding,
 }
@@ -224,6 +224,45 @@ test "keeping a finished strip from a friend's link shows it, and Back returns t
     expect tab.texts(css("#title")) == ["Arvid and Liv"] and tab.address() == wedding
     expect tab.stored(:local, "story") == "\"{blinks}\""
   }
+}
+
+test "wherever the reader is told that they can still save their strip, a no lets them" {
+  set_time_limit(3m)
+
+  (address, opener) = each(
+    (Text("/"), Text("Start another")),
+    (Text("/"), button(3)),
+    (wedding, Text("Make your own")),
+    (wedding, button(3)),
+    ("/?strip={blinks}", button(3)),
+    (Text("/?strip=cut"), button(3)),
+  )
+  tab = open_over_unshelved(address)
+  tab.click(opener)
+  wait(1s)
+  expect tab.has_text(css("dialog"), "You can still save it as a picture, or copy its link.")
+  if each(false, true) { tab.press("escape") } else { tab.click("Keep it") }
+  wait(1s)
+  tab.click("Copy a link")
+  expect (tab.copied() else "").ends_with("/?strip={blinks}")
+  tab.click("Save as a picture")
+  expect becomes_true(30s, () => tab.downloads().size == 1)
+  expect tab.downloads()[0].name == "About One Second.png"
+}
+
+test "going Back from that question goes back, and nowhere else" {
+  tab = open_blank_tab()
+  tab.store(:local, "story", "\"{blinks}\"")
+  tab.store(:local, "shelf", `{"scripts":["` + "200.".repeat(12) + `end"]}`)
+  tab.set_storage_full(true)
+  tab.visit(wedding)
+  tab.click("Still in the Air")
+  wait(1s)
+  tab.click(each(button(3), Text("Make your own")))
+  expect tab.is_visible("Throw your finished strip away?")
+  tab.back()
+  wait(1s)
+  expect tab.address() == wedding and tab.count(css("dialog")) == 0
 }
 
 test "playing on drops the aim and resets the ruler, even in the very same panel" {
