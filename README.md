@@ -55,8 +55,10 @@ here". The buttons aren't in the saved picture or in "Your strip so far".
 - The strip that you played on from stays as it was. The new one goes on the shelf when it's finished,
   unless the very same strip is there already.
 - Your own story is never lost unasked. A finished one is shelved first. If it can't be, or if an
-  unfinished one has a panel that the new story lacks, the page asks, and a no changes nothing. The
+  unfinished one has a panel that the new story lacks, the page asks, and a no keeps your story. The
   choice in your latest panel isn't settled yet, so a difference in that alone brings no question.
+- On a link, keeping a finished strip shows it, so that you can save it or copy its link, and Back returns
+  to the link. Keeping an unfinished one stays on the link.
 - The focus goes to the stage, and Back returns to the link.
 
 ## Fingers, clicks and screens

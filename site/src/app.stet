@@ -38,7 +38,7 @@ view Page() {
     </header>
     if @linked_story is some(story) {
       <Reading story={story}>
-        <button class="primary" on.click={await leave_link()}>"Make your own"</button>
+        <button class="primary" on.click={await desk.make_own()}>"Make your own"</button>
       </Reading>
     } else {
       if @link is not none {
@@ -61,11 +61,6 @@ view Page() {
     <dialog.ConfirmDialog/>
     <toasts.ToastList/>
   </div>
-}
-
-fn leave_link() {
-  if desk.story.is_finished { await desk.start_again() }
-  router.push("?")
 }
 
 view Progress() {

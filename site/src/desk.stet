@@ -149,13 +149,30 @@ pub fn start_again() {
   }
 }
 
+// Shows the reader's own story in place of the link at `address`. Back and Forward count as a no to
+// a question, so the reader may have left that link already.
+fn leave_link(address: Str) {
+  if router.url == address and router.query("strip") is not none { router.push("?") }
+}
+
+pub fn make_own() {
+  address = copy router.url
+  if @story.is_finished { await start_again() }
+  leave_link(address)
+}
+
 // Makes a finished strip the reader's own story, up to and including the panel at `index`.
 pub action play_on(strip: Story, index: Int) {
   skip if running
 
-  (seen, next) = (copy @story, strip.up_to(index))
+  (seen, next, address) = (copy @story, strip.up_to(index), copy router.url)
   is_kept = seen.leads_to(next) or (seen.is_finished and shelve(seen))
-  if not (is_kept or await agrees_to_lose(seen, is_playing_on: true)) { return }
+  if not (is_kept or await agrees_to_lose(seen, is_playing_on: true)) {
+    // The reader has been told that they can still save their strip, and its buttons are with it.
+    if seen.is_finished { leave_link(address) }
+    return
+  }
+
   save(seen, next)
 
   // A link's page doesn't show the reader's story, so they wouldn't see this tab catch up.
@@ -166,7 +183,7 @@ pub action play_on(strip: Story, index: Int) {
 
   set_rung(first_rung)
   jump.stop()
-  if router.query("strip") is not none { router.push("?") }
+  leave_link(address)
   await next_draw()
   Window.focus("stage")
   Window.scroll_into_view("stage")
