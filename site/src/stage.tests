@@ -1,5 +1,5 @@
-import test_tabs { css, open_tab, role, wait }
-import ./reader { age, entry, pass }
+import test_tabs { BrowserTab, css, open_tab, role, wait }
+import ./reader { age, entry, open_phone, pass }
 import ./rules/clock { gap_name, gaps }
 
 with test_tabs
@@ -88,4 +88,32 @@ test "an aimed gap slides past in round figures, for as long as its own length c
   expect tab.texts(css(".behind .gutter")) == ["about 3 years"]
   wait(200ms)
   expect tab.count(css(".behind")) == 0 and age(tab) == "3 years, 130 days"
+}
+
+// The caption is in the panel's top quarter. Positions are rounded to a pixel.
+fn expect_panel_in_view(tab: BrowserTab, window_height: Int) {
+  (panel, room) = (tab.bounding_box(css("#stage > canvas")), F64(window_height))
+  wanted = if panel.height <= room { panel.height } else { panel.height / 4.0 }
+  expect panel.y > -1.0 and panel.y + wanted < room + 1.0
+}
+
+test "on a phone that's held sideways, a new panel's caption is in view" {
+  (width, height) = each((844, 390), (667, 375))
+  tab = open_phone(width, height)
+  tab.visit("/")
+  tab.tap("Let 0.5 seconds pass")
+  wait(1s)
+  expect_panel_in_view(tab, height)
+}
+
+test "on a phone, starting over brings the whole takeoff into view" {
+  tab = open_phone(390, 700)
+  tab.visit("/")
+  pass(tab, "0.5 seconds")
+  tab.tap("Start over")
+  wait(1s)
+  tab.tap("Throw it away")
+  wait(1s)
+  expect age(tab) == "0 seconds"
+  expect_panel_in_view(tab, 700)
 }
