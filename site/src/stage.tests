@@ -1,5 +1,5 @@
 import test_tabs { BrowserTab, css, open_tab, role, wait }
-import ./reader { age, entry, open_phone, pass }
+import ./reader { age, entry, open_phone, pass, wedding }
 import ./rules/clock { gap_name, gaps }
 
 with test_tabs
@@ -116,4 +116,48 @@ test "on a phone, starting over brings the whole takeoff into view" {
   wait(1s)
   expect age(tab) == "0 seconds"
   expect_panel_in_view(tab, 700)
+}
+
+// A story, an address, and the buttons there that bring another panel onto the stage.
+data Arrival { moves: Text, address: Text = "/", buttons: List<Text> }
+
+const finished = "100.".repeat(12) + "end"
+const play_on = "Play on from here, panel 12"
+
+const arrivals: List<Arrival> = [
+  Arrival { moves: "", buttons: ["Let 0.5 seconds pass"] },
+  Arrival { moves: "100.".repeat(10) + "100", buttons: ["Let 0.5 seconds pass"] },
+  Arrival { moves: "100", buttons: ["Start over", "Throw it away"] },
+  Arrival { moves: finished, buttons: ["Start another"] },
+  Arrival { moves: finished, buttons: [play_on] },
+  Arrival { moves: "", address: wedding, buttons: [play_on] },
+  Arrival { moves: "500", address: wedding, buttons: [play_on, "Throw it away"] },
+  Arrival { moves: finished, address: wedding, buttons: ["Make your own"] },
+  Arrival { moves: "500", address: wedding, buttons: ["Make your own"] },
+]
+
+test "however a panel arrives, its caption is in view, and all of it if it fits" {
+  set_time_limit(5m)
+
+  // The panel is far too tall for the first two, and only just fits the next two.
+  (width, height) = each((844, 390), (568, 200), (667, 474), (1366, 480), (390, 700))
+  tab = open_phone(width, height)
+  for arrival in arrivals {
+    tab.store(:local, "story", "\"{arrival.moves}\"", is_heard: false)
+    tab.visit(arrival.address)
+    for button in arrival.buttons {
+      tab.tap(button)
+      wait(1s)
+    }
+
+    expect_panel_in_view(tab, height)
+  }
+}
+
+test "another tab's panel doesn't scroll this one" {
+  (tab, other) = (open_tab("/"), open_tab("/"))
+  tab.resize(390, 700)
+  tab.hover("Longer")
+  pass(other, "a blink")
+  expect age(tab) == "0.1 seconds" and tab.bounding_box(css("#stage")).y < -100.0
 }
