@@ -68,6 +68,8 @@ here". The buttons aren't in the saved picture or in "Your strip so far".
 - The second half of a double click presses nothing but what the first half pressed, and never lets a
   second gap pass. It's any press within half a second of a click, and within 8 pixels of it, or 32 for a
   finger or a pen. So two quick clicks on − or + take two steps. The keys are never held back.
+- When a gap, playing on, starting over or "Make your own" brings a panel onto the stage, the page scrolls
+  to show all of it, or its top with the caption if it doesn't fit. Another tab's move scrolls nothing.
 - In high contrast, the ruler's bars have the reader's highlight color, and its dots and the aim's mark
   have the color of text. The selected choice and entry are inverted, and spent panels are filled in.
 - After the browser resets its graphics, every panel is drawn again.
@@ -142,6 +144,7 @@ These are **only tested:**
   touch. At 1400 by 900 the list, the button and the panel are in view together.
 - That scrolling leaves the gap and the aim, for swipes drawn at random on an emulated touch screen.
 - That a double click does what one click does, on each button that changes the page.
+- That a new panel is in view, by each way that it can come, in windows of five shapes.
 - That the page's marks and selections show in high contrast, light and dark, as Chromium emulates it.
 - That the panels come back after a reset, which is forced on a GPU that's emulated in software.
 - What playing on does to the address, the ruler, the aim, the focus and the shelf, and that it asks

@@ -82,6 +82,8 @@ pub fn slide_time(gap: Gap) -> Duration {
   Duration.from_ms((500.0 + 450.0 * share_of_ruler(gap)).to_int_clamped())
 }
 
+fn show_stage() { Window.scroll_into_view("stage-view") }
+
 // This runs for as long as the panels slide. A spent panel can't be had back, so a double click
 // mustn't spend two.
 pub action jump() {
@@ -90,7 +92,7 @@ pub action jump() {
   // The new panel drops any aim, and so changes the gap.
   passing = @gap
   make_move((edit story) => story.jump(passing))
-  Window.scroll_into_view("stage")
+  show_stage()
   await sleep(slide_time(passing))
 }
 
@@ -146,6 +148,7 @@ pub fn start_again() {
   if is_kept or await agrees_to_lose(seen) {
     save(seen, Story())
     set_rung(first_rung)
+    show_stage()
   }
 }
 
@@ -159,6 +162,8 @@ pub fn make_own() {
   address = copy router.url
   if @story.is_finished { await start_again() }
   leave_link(address)
+  await next_draw()
+  show_stage()
 }
 
 // Makes a finished strip the reader's own story, up to and including the panel at `index`.
@@ -186,5 +191,5 @@ pub action play_on(strip: Story, index: Int) {
   leave_link(address)
   await next_draw()
   Window.focus("stage")
-  Window.scroll_into_view("stage")
+  show_stage()
 }

@@ -6,7 +6,16 @@
   background: var(--snow);
   box-shadow: 6px 6px 0 #22263b26;
   outline: 0;
-  scroll-margin: 12px;
+}
+
+/* The page scrolls to this. It's as much of the panel as the window has room for, from the caption down. */
+#stage-view {
+  position: absolute;
+  inset: 0 0 auto;
+  height: min(100%, 100dvh);
+  scroll-margin-block: clamp(0px, (100dvh - 75cqw) / 2, 12px);
+  animation: none;
+  pointer-events: none;
 }
 
 .behind { position: absolute; inset: 0 100% 0 auto; display: grid; grid-template-columns: 100cqw var(--gutter) }

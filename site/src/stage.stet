@@ -24,6 +24,7 @@ pub view Stage() {
       </div>
     }
     <Picture story={desk.story} index={latest} sharpness={3.0}/>
+    <div id="stage-view"></div>
   </div>
   <p class="sr-only" role="status">{transcript(desk.story, latest)}</p>
 }
