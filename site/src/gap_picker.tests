@@ -77,6 +77,16 @@ test "a press on a cell of the ruler picks that cell's gap, and Enter lets it pa
   expect age(tab) == "1 day"
 }
 
+test "the ruler has a focus ring for the keys, and none for a press" {
+  tab = open_tab("/")
+  _ = press_at(tab, 17.5)
+  expect tab.is_focused("Gap") and tab.count(css(".ruler :focus-visible")) == 0
+  tab.press("right")
+  expect tab.is_visible("Let 3 days pass") and tab.count(css(".ruler :focus-visible")) == 1
+  tab.press("shift+tab")
+  expect tab.count(css(".ruler :focus")) == 0
+}
+
 test "the gap's buttons fit the narrowest phone" {
   tab = open_tab("/")
   tab.resize(320, 640)

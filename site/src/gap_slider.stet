@@ -19,7 +19,6 @@ pub view GapSlider() {
 
   fn pick(event: PointerEvent) {
     desk.set_rung((event.x / event.width * F64(gaps.size)).to_int_clamped(0, gaps.size - 1))
-    @input?.focus(prevent_scroll: true, focus_visible: false)
   }
 
   fn press(event: PointerEvent) {
@@ -41,15 +40,16 @@ pub view GapSlider() {
   }
 
   // A tap picks by its click, which a touch that only stops the page from coasting doesn't have.
-  // The mousedown is prevented since it would take the focus away again.
+  // The focus that a press brings is passed on, so the keys work after it.
   <div
     class="slider"
+    tabindex="-1"
     on.pointerdown={if event.button == 0 { press(event) }}
     on.pointermove={follow(event, most_wander)}
     on.pointerup={follow(event, least_wander)}
     on.lostpointercapture={@grip = if @grip is :holding(_) { :let_go } else { :loose }}
     on.click={if event.target_is_self and @grip == :loose { pick(event) }}
-    on.mousedown={event.prevent_default()}
+    on.focus={@input?.focus(prevent_scroll: true)}
   >
     <input
       type="range"
