@@ -66,7 +66,7 @@ here". The buttons aren't in the saved picture or in "Your strip so far".
 - Scrolling never changes the gap or the aim, even if the swipe starts on the ruler. A tap or a sideways
   drag there picks the gap under the finger, and drops the aim.
 - The second half of a double click presses nothing but what the first half pressed, and never lets a
-  second gap pass. It's any press within half a second of a click, and within 8 pixels of it, or 32 for a
+  second gap pass. It's any press within 0.55 seconds of a click, and within 8 pixels of it, or 32 for a
   finger or a pen. So two quick clicks on − or + take two steps. The keys are never held back.
 - When a gap, playing on, starting over or "Make your own" brings a panel onto the stage, the page scrolls
   to show all of it, or its top with the caption if it doesn't fit. Another tab's move scrolls nothing.

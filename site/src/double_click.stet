@@ -14,11 +14,12 @@ var recent_click: Click? = none
 var first_half: Click? = none
 
 // Most systems take two clicks for a double click if they're less than half a second apart.
+// The rest is for a second press that's made in time, but reaches the page a frame or two later.
 action remember(click: Click) {
   restart if running
 
   @recent_click = click
-  await sleep(500ms)
+  await sleep(550ms)
   @recent_click = none
 }
 

@@ -18,7 +18,7 @@ test "on a scrolled page, a double click on the main button doesn't move the rul
   tab.resize(1366, 650)
   tab.scroll_by(css("h1"), 0, 200)
   tab.click(entry("A boot strap"))
-  click_twice(tab, "Let a blink pass", each(120ms, 400ms))
+  click_twice(tab, "Let a blink pass", each(120ms, 400ms, 500ms))
   expect age(tab) == "0.1 seconds" and tab.is_visible("11 panels left")
   expect tab.is_checked("Let it be") and aiming(tab) == ["Let 0.5 seconds pass"]
 }
@@ -30,7 +30,7 @@ test "a double click on the answer to a question doesn't move the ruler behind i
   tab.visit(wedding)
   tab.click("Play on from here, panel 3")
   wait(1s)
-  click_twice(tab, "Throw it away", each(120ms, 400ms))
+  click_twice(tab, "Throw it away", each(120ms, 400ms, 500ms))
   expect aiming(tab) == ["Let 0.5 seconds pass"] and tab.is_focused(css("#stage"))
 }
 
@@ -118,7 +118,7 @@ fn outcome(
   press_at(tab, x, y, pointer)
   if clicks == 2 {
     // This is as late as can be, a little off, and slow to let go.
-    wait(480ms)
+    wait(500ms)
     press_at(tab, x + if pointer == :finger { 12.0 } else { 3.0 }, y, pointer, held: 200ms)
   }
 
