@@ -194,7 +194,8 @@ page says so.
 In site/src, rules/ has the clock, the events, the choices, the plot, the story, the list's entries
 and the aim, with no vars or views. There, history.stet, promises.stet and stakes.stet hold only
 claims and their proofs. words/ has the captions, the balloons and the ending, and art/ draws on the
-canvas. desk.stet has the page's state, and the other files are its views. To add an event, give it
+canvas. desk.stet has the page's state, double_click.stet guards every control, and the other files are
+its views. The scripts in test/ do to Chromium what a page test can't. To add an event, give it
 a row in rules/events.stet, and the compiler will ask for its cause, its name, its caption and its
 scene. If it weighs as much as a milestone, the prover will ask for its place in stakes.stet.
 
