@@ -205,4 +205,5 @@ ruler's forecast has to show on a touch screen too; and extra/zoomable, since ea
 size that can be read, on the stage and again in the finished strip. "Coming up" is a group of radio
 buttons, and not extra/data_table or list_keys: it has one fixed order, nothing to sort or filter, and
 one entry to pick, for which the browser has the keys. Exact gaps fold out under a strip, where a
-finger can reach them, and aren't tooltips.
+finger can reach them, and aren't tooltips. Stet's own guard against double presses is left on, but it
+lets one through to the ruler, so the page has its own as well.

@@ -87,6 +87,14 @@ test "the ruler has a focus ring for the keys, and none for a press" {
   expect tab.count(css(".ruler :focus")) == 0
 }
 
+test "keys and presses on the ruler each go on from where the other left it" {
+  tab = open_tab("/")
+  tab.press_in("Gap", "right")
+  _ = press_at(tab, 17.5)
+  tab.press("left")
+  expect tab.is_visible("Let 12 hours pass")
+}
+
 test "the gap's buttons fit the narrowest phone" {
   tab = open_tab("/")
   tab.resize(320, 640)
